@@ -1,0 +1,21 @@
+# Notes
+
+## Open questions about the spec
+- **When has a valve recovered?** The spec leaves the valve model open. Here a valve is busy from
+  its trigger until its drop has left, and then for the recovery time. That's stricter than counting
+  from the trigger, so slow valves skip more pixels than quick ones.
+- **What is the chosen instant when there are many pictures?** Drops of two pictures can't share the
+  air without spoiling both. So each picture gets an empty curtain and a restarted timer, and the
+  instant is a time on that timer.
+
+## Rules that must always hold
+1. At the chosen instant, every drop in the air is within 1 mm of its pixel.
+2. No valve is told to fire before it has recovered: not in a picture, not between two pictures, and
+   not during calibration.
+3. No pixel goes missing in silence. Each pixel of the picture gets one drop or is reported as
+   skipped, and a blank pixel gets neither.
+4. A pixel is skipped only if its valve may still be recovering from an earlier drop.
+5. The firmware knows a valve's lag only from the calibration run, and the snapshot shows where the
+   simulated drops are, not where they were meant to be.
+6. A picture or an instant that the curtain can't honor is refused with a reason, before any water
+   falls. It's never cropped or shifted.
