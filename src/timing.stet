@@ -1,0 +1,53 @@
+// Works out, in whole numbers, how early to trigger a valve and how long to leave it alone.
+import ./rig { Depth, Recovery, Row, gravity, jitter, tick_micros }
+
+// A measured lag is off by at most the jitter, and half a tick for the timer's rounding.
+pub const lag_error = jitter + tick_micros / 2
+
+pub type MeasuredLag = Int where rig.min_lag - lag_error <= it <= rig.max_lag + lag_error
+
+// A drop falls g t² / 2. With t in microseconds, that's g t² / fall_scale.
+const fall_scale = 2_000_000_000_000
+
+// Whether one shot of a valve that was measured at `lag` can let its drop go after `delay`.
+pub spec fn is_possible_delay(delay: Int, lag: Int) -> Bool {
+  lag - lag_error - jitter <= delay <= lag + lag_error + jitter
+}
+
+// Whether a drop that has been falling for this long is within 1 mm of the row. The figures are
+// written out, so that a slip in the constants can't change the code and its claim together.
+pub spec fn is_at_row(falling_micros: Int, row: Int) -> Bool {
+  fallen = 9_810 * falling_micros * falling_micros
+  depth = 200 + 20 * row
+  falling_micros > 0
+    and (depth - 1) * 2_000_000_000_000 <= fallen <= (depth + 1) * 2_000_000_000_000
+}
+
+// Returns how long a drop takes to fall this far, rounded down to a microsecond.
+pub fn fall_micros(depth: Depth) -> Int {
+  claim 0 <= result < 800_000
+  claim gravity * result * result <= depth * fall_scale < gravity * (result + 1) * (result + 1)
+
+  (depth * fall_scale / gravity).isqrt()
+}
+
+// Returns how many ticks before the instant a valve is triggered, to have its drop at this row.
+pub fn lead_ticks(row: Row, lag: MeasuredLag) -> u32 {
+  claim every delay: Int {
+    if is_possible_delay(delay, lag) { is_at_row(result * tick_micros - delay, row) }
+  }
+
+  u32((fall_micros(rig.row_depth(row)) + lag + tick_micros / 2) / tick_micros)
+}
+
+// Returns how many ticks after a trigger a valve is sure to have recovered.
+pub fn busy_ticks(lag: MeasuredLag, recovery: Recovery) -> u32 {
+  claim every delay: Int {
+    if is_possible_delay(delay, lag) { delay + recovery <= result * tick_micros }
+  }
+
+  // A tick sooner, the slowest possible shot wouldn't have recovered.
+  claim (result - 1) * tick_micros < lag + lag_error + jitter + recovery
+
+  u32((lag + lag_error + jitter + recovery).ceil_div(tick_micros))
+}
