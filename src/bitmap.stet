@@ -1,0 +1,41 @@
+// A picture that fits the curtain, with one bit for each pixel.
+import ./rig
+
+pub type Width = Int where 1 <= it <= rig.max_valves
+pub type Height = Int where 1 <= it <= rig.max_rows
+
+// The rows run from the top, each padded to whole bytes, with the leftmost pixel in the highest
+// bit.
+pub type Bitmap { pub readonly width: Width, pub readonly height: Height, bits: List<u8> }
+  where bits.size == row_bytes(width) * height
+
+pub fn row_bytes(width: Width) -> Size { (width + 7) / 8 }
+
+// Makes a picture from a function that says whether the pixel at a column and a row is lit.
+pub fn Bitmap.drawn_by(width: Width, height: Height, is_lit: fn(Int, Int) -> Bool) -> Bitmap {
+  stride = row_bytes(width)
+  var bits = List.filled(stride * height, u8(0))
+  for row in 0..height {
+    for column in 0..width {
+      bits[row * stride + column / 8] |= u8(Int(is_lit(column, row))) << (7 - column % 8)
+    }
+  }
+
+  Bitmap { width, height, bits }
+}
+
+pub fn Bitmap.is_lit(self, column: Int, row: Int) -> Bool {
+  require 0 <= column < @width, 0 <= row < @height
+
+  (@bits[row * row_bytes(@width) + column / 8] >> (7 - column % 8)) & 1 == 1
+}
+
+test "a picture has the pixels that it was drawn with" (pattern: u64) {
+  width = each(1, 7, 8, 9, 17)
+  picture = Bitmap.drawn_by(width, 3, (column, row) => (pattern >> (row * 17 + column)) & 1 == 1)
+  for row in 0..3 {
+    for column in 0..width {
+      expect picture.is_lit(column, row) == ((pattern >> (row * 17 + column)) & 1 == 1)
+    }
+  }
+}
