@@ -10,6 +10,7 @@ pub const top_row_depth = 200
 pub const pixel_size = 20  // the distance between rows, and between valves
 pub const max_rows = 128
 pub const pool_depth = 3_000
+pub const beam_depth = 50      // Each valve's drops cross a light beam here.
 pub const max_valves = 65_535  // The controller addresses a valve with 16 bits.
 
 // At the chosen instant, no drop is farther than this from its pixel.
@@ -29,6 +30,21 @@ pub const max_recovery = 500_000
 pub type Depth = Int where 0 <= it <= pool_depth
 pub type Row = u8 where it < max_rows  // Row 0 is the top one.
 pub type Valve = u16                   // Valve 0 is the leftmost, and makes column 0.
+pub type Tick = u32                    // A reading of the controller's timer.
 pub type Recovery = Int where 0 <= it <= max_recovery
 
 pub fn row_depth(row: Row) -> Depth { top_row_depth + pixel_size * Int(row) }
+
+// The controller's operations, which are the firmware's only way to the curtain. Those that take a
+// tick wait for it, so they have to be called in order of time.
+pub port Controller {
+  restart_timer()
+  wait_until(tick: Tick)
+  fire(valve: Valve, tick: Tick)
+
+  // Sets off the strobe, which shows the drops where they are.
+  flash(tick: Tick)
+
+  // When the valve's latest drop crossed the beam, if that was since the timer restarted.
+  beam_capture(valve: Valve) -> Tick?
+}

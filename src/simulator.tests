@@ -1,0 +1,65 @@
+import sim
+import tasks
+
+fn curtain_with_lag(lag: Int) -> Curtain {
+  Curtain { solenoids: [Solenoid { lag }], recovery: 1000, rng: random.new(1) }
+}
+
+// Fires a valve whose lag is 2 ms, and again at this tick.
+fn fire_twice(tick: Tick, restart_between: Bool) {
+  var curtain = curtain_with_lag(2000)
+  curtain.fire(0, 0)
+  if restart_between { curtain.restart_timer() }
+  curtain.fire(0, tick)
+}
+
+test "a drop is in the air from when it leaves until it reaches the pool" {
+  var curtain = curtain_with_lag(2000)
+  curtain.fire(0, 0)
+  curtain.flash(190)
+  expect curtain.photo.is_empty()
+
+  // Half a second's fall is 1,226.25 mm, and the jitter is worth a quarter of a millimeter.
+  curtain.flash(50_200)
+  expect curtain.photo.size == 1 and (curtain.photo[0].depth - 1226.25).abs() < 0.25
+
+  curtain.restart_timer()
+  curtain.flash(28_100)
+  expect curtain.photo.size == 1
+  curtain.flash(28_300)
+  expect curtain.photo.is_empty()
+}
+
+// A fall of 50 mm takes 100,964 microseconds.
+test "the beam captures a drop once it has crossed, until the timer restarts" {
+  var curtain = curtain_with_lag(2000)
+  expect curtain.beam_capture(0) is none
+  curtain.fire(0, 0)
+  curtain.wait_until(10_290)
+  expect curtain.beam_capture(0) is none
+  curtain.wait_until(10_310)
+  expect curtain.beam_capture(0) is some(tick) and 10_291 <= tick <= 10_301
+  curtain.restart_timer()
+  expect curtain.beam_capture(0) is none
+}
+
+test "firing a valve that hasn't recovered is caught, even across a restart of the timer" {
+  restart_between = each(false, true)
+  fire_twice(305, restart_between)
+  sim.allow_panics(1)
+  expect tasks.isolated(() => fire_twice(each(0, 294), restart_between)) fails _
+}
+
+test "a tick that has passed is caught" {
+  sim.allow_panics(1)
+  expect tasks.isolated(() => {
+    var curtain = curtain_with_lag(2000)
+    curtain.wait_until(10)
+    curtain.fire(0, 9)
+  }) fails _
+}
+
+test "valves differ, within the datasheet's range" (seed: u64) {
+  lags = Curtain(50, 1000, seed).solenoids.map(solenoid => solenoid.lag)
+  expect lags.all(lag => 1000 <= lag <= 4000) and lags.any(lag => lag != lags[0])
+}
