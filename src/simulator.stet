@@ -29,6 +29,9 @@ pub fn Curtain.new(valves: Size, recovery: Recovery, seed: u64) -> Curtain {
   Curtain { solenoids, recovery, rng }
 }
 
+// This is for judging a calibration. The firmware only has the port, and so can't call it.
+pub fn Curtain.true_lag(self, valve: Valve) -> Int { @solenoids[valve].lag }
+
 // Returns the depth in millimeters of a drop that has been falling for this long.
 fn depth_after(micros: Int) -> F64 {
   seconds = F64(micros) * 1e-6

@@ -6,6 +6,12 @@ pub const lag_error = jitter + tick_micros / 2
 
 pub type MeasuredLag = Int where rig.min_lag - lag_error <= it <= rig.max_lag + lag_error
 
+// This long after a trigger, its drop is in the pool and its valve has recovered.
+pub const settle_ticks = 100_000
+
+claim settle_ticks * tick_micros
+  > rig.max_lag + jitter + max(rig.max_recovery, fall_micros(rig.pool_depth))
+
 // A drop falls g t² / 2. With t in microseconds, that's g t² / fall_scale.
 const fall_scale = 2_000_000_000_000
 

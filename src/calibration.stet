@@ -1,0 +1,65 @@
+// Measures each valve's lag, by firing it and timing its drop to the light beam.
+import ./rig { Controller, Tick, Valve, tick_micros }
+import ./timing { MeasuredLag, lag_error, settle_ticks }
+
+const rounds = 8
+
+// A valve that doesn't meet the datasheet, so that its drops couldn't be trusted.
+pub data FaultyValve { valve: Valve, fault: Fault }
+
+pub table Fault | message: Str {
+  no_drop       | "let no drop through the beam"
+  out_of_range  | "has a lag outside its rating"
+  erratic       | "varies by more than its rated jitter"
+}
+
+pub FaultyValve is Shown {
+  fn text(self) -> Text { "calibration failed: valve {@valve} {@fault.message}" }
+}
+
+// The shortest and the longest of a valve's samples.
+type Spread { shortest: MeasuredLag, longest: MeasuredLag }
+
+// Returns a lag for each valve, and leaves the curtain settled.
+pub fn measure_lags(valves: Size) -> List<MeasuredLag> {
+  require valves <= rig.max_valves
+
+  fire_all(valves)
+  var spreads = List<Spread>()
+  for valve in 0..valves {
+    lag = sample(u16(valve))
+    spreads.push(Spread { shortest: lag, longest: lag })
+  }
+
+  for _ in 1..rounds {
+    fire_all(valves)
+    for valve, edit spread in spreads {
+      lag = sample(u16(valve))
+      spread = Spread { shortest: min(spread.shortest, lag), longest: max(spread.longest, lag) }
+      if spread.longest - spread.shortest > 2 * lag_error {
+        fail FaultyValve { valve: u16(valve), fault: :erratic }
+      }
+    }
+  }
+
+  // Jitter has hard limits, so the middle of the extremes is a better estimate than the mean.
+  spreads.map<MeasuredLag>(spread => (spread.shortest + spread.longest) / 2)
+}
+
+fn fire_all(valves: Size) {
+  require valves <= rig.max_valves
+
+  Controller.restart_timer()
+  for valve in 0..valves { Controller.fire(u16(valve), 0) }
+  Controller.wait_until(settle_ticks)
+}
+
+fn sample(valve: Valve) -> MeasuredLag {
+  tick = Controller.beam_capture(valve) else fail FaultyValve { valve, fault: :no_drop }
+  MeasuredLag.of(lag_from_capture(tick)) else fail FaultyValve { valve, fault: :out_of_range }
+}
+
+// The timer rounds down, so the middle of the tick is the best guess at when the drop crossed.
+fn lag_from_capture(tick: Tick) -> Int {
+  Int(tick) * tick_micros + tick_micros / 2 - timing.fall_micros(rig.beam_depth)
+}
