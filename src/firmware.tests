@@ -1,0 +1,57 @@
+import random
+import ./simulator { Curtain }
+import ./snapshot
+
+// Judges by the photo and the report alone. The simulator panics if a valve is fired too soon.
+fn expect_faithful(picture: Bitmap, curtain: Curtain, skipped: [Shot]) {
+  var counts = List.filled(picture.width * picture.height, 0)
+  for speck in curtain.photo {
+    row = ((speck.depth - 200.0) / 20.0).round().to_int() else panic("a depth is finite")
+    expect (speck.depth - F64(200 + 20 * row)).abs() <= 1.0
+    counts[row * picture.width + speck.valve] += 1
+  }
+
+  for shot in skipped { counts[Int(shot.row) * picture.width + shot.valve] += 1 }
+  for at, count in counts {
+    expect count == Int(picture.is_lit(at % picture.width, at / picture.width))
+  }
+}
+
+test "one picture after another forms in the air" (seed: u64, recovery: Recovery, late: Instant) {
+  var rng = random.new(seed)
+  rating = each(recovery, recovery % 5000)
+  var curtain = Curtain(8, rating, seed)
+  var firmware = with Controller = edit curtain { Firmware.calibrate(8, rating) }
+  for height in [128, 128, 1, 1 + rng.below(128)] {
+    density = random_density(edit rng)
+    picture = Bitmap.drawn_by(rng.between(7, 8), height, (_, _) => rng.chance(density))
+    instant = max(earliest_instant(height), if rng.chance(0.5) { late } else { 0 })
+    plan = with Controller = edit curtain { firmware.show(picture, instant) }
+    expect_faithful(picture, curtain, plan.skipped)
+  }
+}
+
+fn random_density(edit rng: random.Rng) -> F64 {
+  if rng.chance(0.5) { 1.0 } else { rng.float() }
+}
+
+// Plays the shots on a new curtain, and returns the worst error.
+fn error_of(shots: [Shot]) -> F64? {
+  var curtain = Curtain(20, 0, 1)
+  with Controller = edit curtain { play(shots, 100_000) }
+  snapshot.worst_error(curtain.photo, shots)
+}
+
+test "the simulation shows what goes wrong without the allowance for gravity or for lag" {
+  // Rows at even intervals are right at the top and the bottom, and rows apart in between.
+  even = [(74_990, 127), (47_500, 63), (20_440, 0)].map(((lead, row)) => {
+    Shot { lead: u32(lead), valve: 0, row: u8(row) }
+  })
+
+  expect error_of(even) is some(error) and error > 300.0
+
+  average_lags = List.filled<MeasuredLag>(20, 2500)
+  bottom_row = Bitmap.drawn_by(20, 128, (_, row) => row == 127)
+  uncalibrated = Timetable(average_lags, 0, 128).schedule(bottom_row)
+  expect error_of(uncalibrated.fired) is some(error) and error > 5.0
+}

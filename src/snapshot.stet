@@ -1,0 +1,54 @@
+// Turns the strobe's photo into text, and measures it against the schedule.
+import ./bitmap { Height, Width }
+import ./rig
+import ./schedule { Shot }
+import ./simulator { Speck }
+
+// Which of the pixels have a drop nearest to them, row by row from the top.
+pub type Snapshot { width: Width, height: Height, has_drop: List<Bool> }
+
+// Every drop has to be inside the frame.
+pub fn Snapshot.new(photo: [Speck], width: Width, height: Height) -> Snapshot {
+  var has_drop = List.filled(width * height, false)
+  for speck in photo {
+    rows_down = (speck.depth - F64(rig.top_row_depth)) / F64(rig.pixel_size)
+    row = rows_down.round().to_int(0, height - 1) else panic("a drop is outside the frame")
+    has_drop[row * width + speck.valve] = true
+  }
+
+  Snapshot { width, height, has_drop }
+}
+
+// Draws a line of nozzles, and the drops below them. A character is about half as wide as it's
+// tall, so each pixel takes two.
+pub fn Snapshot.text(self) -> Text {
+  var text = "v ".repeat(@width - 1) + "v\n"
+  for row in 0..@height {
+    pixels = @has_drop[row * @width..(row + 1) * @width]
+    if pixels.find_last_where(is_drop => is_drop) is some(last) {
+      for is_drop in pixels[..last] {
+        text.push(if is_drop { 'O' } else { ' ' })
+        text.push(' ')
+      }
+
+      text.push('O')
+    }
+
+    text.push('\n')
+  }
+
+  text
+}
+
+// Returns how far the worst drop is from its own pixel, in millimeters. Returns none unless the
+// photo has just one drop for each shot.
+pub fn worst_error(photo: [Speck], shots: [Shot]) -> F64? {
+  if photo.size != shots.size { return none }
+  var worst = 0.0
+  for i, shot in shots {
+    if photo[i].valve != shot.valve { return none }
+    worst = max(worst, (photo[i].depth - F64(rig.row_depth(shot.row))).abs())
+  }
+
+  worst
+}

@@ -1,0 +1,13 @@
+const photo = [Speck { valve: 2, depth: 239.5 }, Speck { valve: 0, depth: 200.25 }]
+
+test "each drop is drawn at its nearest pixel" {
+  expect Snapshot(photo, 3, 4).text() == "v v v\nO\n\n    O\n\n"
+}
+
+test "a drop is measured against its own pixel, and not the nearest" {
+  top_left = Shot { lead: 0, valve: 0, row: 0 }
+  expect worst_error(photo, [Shot { lead: 0, valve: 2, row: 2 }, top_left]) == 0.5
+  expect worst_error(photo, [Shot { lead: 0, valve: 2, row: 1 }, top_left]) == 19.5
+  expect worst_error(photo, [Shot { lead: 0, valve: 1, row: 2 }, top_left]) is none
+  expect worst_error(photo, [top_left]) is none
+}
