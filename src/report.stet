@@ -1,0 +1,56 @@
+// Words what the technician is told.
+import ./rig
+import ./schedule { Schedule, Shot }
+import ./timing { MeasuredLag }
+
+fn milliseconds(micros: Size) -> Text { "{micros / 1000}.{(micros % 1000).zero_pad(3)}" }
+
+pub fn calibration(lags: [MeasuredLag]) -> Text {
+  (some(shortest), some(longest)) = (lags.min(), lags.max()) else panic("there's a valve")
+  valves = lags.size.with_noun("valve", "valves")
+  "Calibrated {valves}, with lags from {milliseconds(shortest)} to {milliseconds(longest)} ms.\n"
+}
+
+// Says how many drops fell and how accurately, and lists every skipped pixel.
+pub fn outcome(plan: Schedule, worst_error: F64) -> Text {
+  var text = "Released {plan.fired.size.with_noun("drop", "drops")}. "
+  text.add("Worst error {worst_error.to_fixed(2)} mm, of {rig.tolerance} mm allowed.\n")
+  if plan.skipped.is_empty() { return text + "No pixels skipped.\n" }
+
+  text.add("Skipped {plan.skipped.size.with_noun("pixel", "pixels")} while valves recovered:\n")
+  add_pixels(edit text, plan.skipped)
+  text
+}
+
+// Adds a line for each row, such as "  row 7: columns 0-3 9".
+fn add_pixels(edit text: Text, shots: [Shot]) {
+  var columns_by_row = List.filled(rig.max_rows, List<Int>())
+  for shot in shots { columns_by_row[shot.row].push(shot.valve) }
+  for row, edit columns in columns_by_row {
+    if columns.is_empty() { continue }
+    columns.sort()
+    text.add("  row {row}: {if columns.size == 1 { "column" } else { "columns" }}")
+    for i, column in columns {
+      if columns.get(i - 1) != column - 1 {
+        text.add(" {column}")
+      } else if columns.get(i + 1) != column + 1 {
+        text.add("-{column}")
+      }
+    }
+
+    text.push('\n')
+  }
+}
+
+test "skipped pixels are listed by row, with neighbors as ranges" {
+  skipped = [(9, 4), (2, 7), (0, 7), (5, 7), (1, 7), (8, 7), (7, 7)].map(((valve, row)) => {
+    Shot { lead: 0, valve: u16(valve), row: u8(row) }
+  })
+
+  expect outcome(Schedule { fired: [], skipped }, 0.0).lines() == [
+    "Released 0 drops. Worst error 0.00 mm, of 1 mm allowed.",
+    "Skipped 7 pixels while valves recovered:",
+    "  row 4: column 9",
+    "  row 7: columns 0-2 5 7-8",
+  ]
+}
