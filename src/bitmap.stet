@@ -11,6 +11,12 @@ pub type Bitmap { pub readonly width: Width, pub readonly height: Height, bits: 
 
 pub fn row_bytes(width: Width) -> Size { (width + 7) / 8 }
 
+pub fn Bitmap.of_bits(width: Width, height: Height, bits: [u8]) -> Bitmap {
+  require bits.size == row_bytes(width) * height
+
+  Bitmap { width, height, bits }
+}
+
 // Makes a picture from a function that says whether the pixel at a column and a row is lit.
 pub fn Bitmap.drawn_by(width: Width, height: Height, is_lit: fn(Int, Int) -> Bool) -> Bitmap {
   stride = row_bytes(width)

@@ -1,11 +1,19 @@
-// Reads the pictures in a file.
+// Reads the pictures in a file, which holds sketches or PBM images.
 //
 // A sketch is text, with # for a drop and . for a gap. Short lines are filled out with gaps, and an
-// empty line separates two pictures.
+// empty line separates two pictures. PBM is Netpbm's bitmap format, in its plain form (P1) or its
+// raw one (P4). Black pixels are drops, and images may follow one another.
 import ./bitmap { Bitmap, Height, Width }
 import ./rig
 
-pub type Problem = no_pixels | too_wide | too_tall | bad_character(Int)
+pub type Problem =
+  | no_pixels
+  | too_wide
+  | too_tall
+  | bad_character(Int)
+  | bad_header
+  | bad_pixel
+  | truncated
 
 // Pictures and lines are counted from 1.
 pub data BadPicture { number: Int, problem: Problem }
@@ -17,6 +25,9 @@ pub BadPicture is Shown {
       :too_wide => "it's wider than the {rig.max_valves} valves that the controller can address"
       :too_tall => "it's taller than the curtain's {rig.max_rows} rows"
       :bad_character(line) => "line {line} has something other than # and ."
+      :bad_header => "a PBM header needs P1 or P4, a width and a height"
+      :bad_pixel => "a plain PBM's pixels have to be 0 or 1"
+      :truncated => "the file ends before its last pixel"
     }
 
     "picture {@number}: {reason}"
@@ -26,7 +37,13 @@ pub BadPicture is Shown {
 // Returns at least one picture, or fails at the first that the curtain can't print.
 pub fn parse(input: [u8]) -> List<Bitmap> {
   var pictures = List<Bitmap>()
-  read_sketches(input, edit pictures) catch problem {
+  {
+    if input.starts_with("P") {
+      read_pbms(input, edit pictures)
+    } else {
+      read_sketches(input, edit pictures)
+    }
+  } catch problem {
     fail BadPicture { number: pictures.size + 1, problem }
   }
 
@@ -57,4 +74,77 @@ fn read_sketches(input: [u8], edit pictures: List<Bitmap>) {
 fn from_lines(lines: [[u8]]) -> Bitmap {
   (width, height) = checked_size(lines.map(line => line.size).max() else 0, lines.size)
   Bitmap.drawn_by(width, height, (column, row) => lines[row].get(column) == '#')
+}
+
+const digits = ascii_set("0123456789")
+const line_ends = ascii_set("\r\n")
+
+type PbmReader { input: [u8], at: Size = 0 } where at <= input.size
+
+fn read_pbms(input: [u8], edit pictures: List<Bitmap>) {
+  var reader = PbmReader { input }
+  while reader.at < input.size {
+    pictures.push(reader.read_picture())
+    reader.skip_blanks()
+  }
+}
+
+fn PbmReader.read_picture(edit self) -> Bitmap {
+  ['P', form] = @input.slice(@at, @at + 2) else fail Problem.bad_header
+  if form is not ('1' | '4') { fail Problem.bad_header }
+  @at += 2
+  columns = @read_number()
+  rows = @read_number()
+  (width, height) =
+    checked_size(columns else fail Problem.too_wide, rows else fail Problem.too_tall)
+  if form == '1' { @read_plain(width, height) } else { @read_raw(width, height) }
+}
+
+// Returns none if the number is too large for an Int.
+fn PbmReader.read_number(edit self) -> Int? {
+  before_blanks = @at
+  @skip_blanks()
+  start = @at
+  @at = @input.skip(start, digits)
+  if start == before_blanks or start == @at { fail Problem.bad_header }
+  @input[start..@at].to_int()
+}
+
+fn PbmReader.read_plain(edit self, width: Width, height: Height) -> Bitmap {
+  var pixels = List<Bool>()
+  for _ in 0..width * height {
+    @skip_blanks()
+    digit = @input.get(@at) else fail Problem.truncated
+    if digit is not ('0' | '1') { fail Problem.bad_pixel }
+    pixels.push(digit == '1')
+    @at += 1
+  }
+
+  Bitmap.drawn_by(width, height, (column, row) => pixels[row * width + column])
+}
+
+fn PbmReader.read_raw(edit self, width: Width, height: Height) -> Bitmap {
+  // Just one blank ends the header, since the first pixels may look like more.
+  @skip_comment()
+  separator = @input.get(@at) else fail Problem.truncated
+  if not separator.is_space() { fail Problem.bad_header }
+  end = @at + 1 + bitmap.row_bytes(width) * height
+  bits = @input.slice(@at + 1, end) else fail Problem.truncated
+  @at = end
+  Bitmap.of_bits(width, height, bits)
+}
+
+fn PbmReader.skip_blanks(edit self) {
+  loop {
+    @skip_comment()
+    if not (@input.get(@at) is some(byte) and byte.is_space()) { return }
+    @at += 1
+  }
+}
+
+// Stops at the end of the comment's line.
+fn PbmReader.skip_comment(edit self) {
+  if @input.get(@at) != '#' { return }
+  rest = @input[@at..]
+  @at += rest.find_in(line_ends) else rest.size
 }

@@ -29,3 +29,43 @@ test "a sketch that's empty or has a stray character is refused" {
   expect parse(each("", "\n\n")) fails BadPicture { number: 1, problem: :no_pixels }
   expect parse("#\n\n#\n# #") fails BadPicture { number: 2, problem: :bad_character(4) }
 }
+
+test "a plain PBM may have comments, and needs no spaces between pixels" {
+  expect rows_of("P1\n# by hand\n3 2\n1 0 1\n0 1 0\n") == ["#.#/.#."]
+  expect rows_of("P1 2#wide\r1 01\nP1 1 1 1") == [".#", "#"]
+}
+
+test "a raw PBM's rows are padded to bytes, and its pixels may look like blanks or comments" {
+  expect rows_of(concat(["P4\n9 2\n", [0x80, 0xff, 0x01, 0x7f]])) == ["#.......#/.......#."]
+  expect rows_of("P4 8 2\n\n#P4 8 1# note\n ") == ["....#.#./..#...##", "..#....."]
+}
+
+test "a bad PBM is refused with the reason" {
+  (input, problem) = each(
+    ("P2 1 1 1", Problem.bad_header),
+    ("P11 1 1", :bad_header),
+    ("P1 -1 1 1", :bad_header),
+    ("P4 8 1xx", :bad_header),
+    ("P1 0 1", :no_pixels),
+    ("P1 65536 1", :too_wide),
+    ("P1 99999999999999999999 1", :too_wide),
+    ("P4 1 129 ", :too_tall),
+    ("P1 2 1 1 2", :bad_pixel),
+    ("P1 2 1 1", :truncated),
+    ("P4 8 2 x", :truncated),
+  )
+
+  expect parse(input) fails BadPicture { number: 1, problem: found } and found == problem
+}
+
+test "more pixels than the header promised are refused" {
+  expect parse("P1 1 1 1 0") fails BadPicture { number: 2, problem: :bad_header }
+}
+
+test "damaged input is read or refused, and never panics" (position: u8, new_byte: u8?) {
+  var input = copy each("P1\n#c\n3 2\n101\n010\nP4 9 2\nabcd\n", "#.#\n.#\n\n##\n").bytes
+  index = Int(position) % input.size
+  if new_byte is some(byte) { input[index] = byte } else { input.truncate(index) }
+  pictures = parse(input) catch _ { return }
+  expect not pictures.is_empty()
+}
