@@ -5,6 +5,7 @@ import system
 import ./bitmap { Bitmap, Height, Width }
 import ./calibration { FaultyValve }
 import ./firmware { Firmware, Instant }
+import ./gallery { Shape }
 import ./picture_file
 import ./report
 import ./rig { Controller, Recovery, tick_micros }
@@ -22,6 +23,18 @@ data Options {
 
 type Command =
   | print(file: cli.FileOrDash)  // print the pictures in a file
+  | draw(Drawing)                // print pictures of its own
+
+data Drawing {
+  shape: Shape?,       // if left out, the shapes take turns
+  count: Count = 1,    // how many pictures
+  valves: Width = 39,  // the pictures' width
+  rows: Height = 27,   // the pictures' height
+}
+
+Drawing is cli.Cli { shape as "--shape", count as "-n --count" }
+
+type Count = Int where it >= 1
 
 Options is cli.Cli {
   at as "--at TIME", recovery as "--recovery TIME", quiet as "-q --quiet", command as "COMMAND"
@@ -99,9 +112,17 @@ fn print_file(options: Options, file: cli.FileOrDash) {
   show_all(options, pictures.size, widest, tallest, index => pictures[index])
 }
 
+fn print_drawings(options: Options, drawing: Drawing) {
+  show_all(options, drawing.count, drawing.valves, drawing.rows, frame => {
+    shape = drawing.shape else Shape.all[frame % Shape.all.size]
+    gallery.draw(shape, frame, drawing.valves, drawing.rows)
+  })
+}
+
 fn run(options: Options) {
   match options.command {
     :print(file) => print_file(options, file)
+    :draw(drawing) => print_drawings(options, drawing)
   }
 }
 

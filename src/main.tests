@@ -69,3 +69,14 @@ test "nothing is printed if any picture or setting is refused" with scenarios {
     expect run_command("print arrow --recovery 501ms").exit_code == 2
   })
 }
+
+test "draws its own pictures, at any size that the curtain has" with scenarios {
+  with_tool(() => {
+    lines = run_command("draw --count 6 --valves 9 --rows 7 --quiet").stdout.lines()
+    expect lines.count(line => line == "No pixels skipped.") == 6
+    expect lines.has("Picture 6, 9 by 7, at 1s")
+    for option in ["--rows 129", "--valves 0", "--count 0", "--shape cat"] {
+      expect run_command("draw {option}").exit_code == 2
+    }
+  })
+}

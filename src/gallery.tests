@@ -1,0 +1,24 @@
+fn lit_count(picture: Bitmap) -> Int {
+  var count = 0
+  for row in 0..picture.height {
+    for column in 0..picture.width { count += Int(picture.is_lit(column, row)) }
+  }
+
+  count
+}
+
+test "a shape is drawn at any size" (shape: Shape, frame: Int, width: u8, height: Height) {
+  picture = draw(shape, frame, Int(width) + 1, height)
+  expect picture.width == Int(width) + 1 and picture.height == height
+}
+
+test "each shape is neither blank nor solid, and moves from frame to frame" {
+  shape = each(Shape.all)
+  picture = draw(shape, 0, 27, 27)
+  expect 100 < lit_count(picture) < 500
+  expect picture != draw(shape, 1, 27, 27)
+}
+
+test "a wide curtain gets whole copies" {
+  expect lit_count(draw(:heart, 0, 83, 27)) == 3 * lit_count(draw(:heart, 0, 27, 27))
+}
