@@ -17,6 +17,8 @@ data Options {
   at: InstantTime = 1s,          // the instant, from the start of each picture's run
   recovery: RecoveryTime = 1ms,  // how long a valve needs after its drop has left
   seed: u64 = 1,                 // picks the simulated valves
+  schedule: Bool,                // list every trigger
+  braille: Bool,                 // draw the snapshots small, with a braille dot for each drop
   quiet: Bool,                   // leave out the snapshots
   command: Command,
 }
@@ -75,8 +77,13 @@ fn Exhibit.show(edit self, picture: Bitmap, instant: Instant, options: Options) 
   if worst > F64(rig.tolerance) { panic("a drop missed its pixel") }
 
   var text = ""
+  if options.schedule {
+    text.add(report.triggers(plan.fired, @firmware.lags, instant))
+  }
+
   if not options.quiet {
-    text.add(Snapshot(@curtain.photo, picture.width, picture.height).text())
+    seen = Snapshot(@curtain.photo, picture.width, picture.height)
+    text.add(if options.braille { seen.braille() } else { seen.text() })
   }
 
   text + report.outcome(plan, worst)

@@ -80,3 +80,20 @@ test "draws its own pictures, at any size that the curtain has" with scenarios {
     }
   })
 }
+
+test "--braille draws the snapshot small" with scenarios {
+  with_tool(() => {
+    expect run_command("print arrow --braille").stdout.lines()[3..5] == ["vv", "⠺⠂"]
+  })
+}
+
+// Rows 1 and 0 take 211.783 and 201.927 ms to fall.
+test "--schedule lists each trigger, early by its fall and its valve's lag" with scenarios {
+  with_tool(() => {
+    expect run_command("print - --schedule --at 2s", input: "#\n#\n").stdout.lines()[3..6] == [
+      "   time ms  valve  row  lag ms",
+      "  1785.110      0    1   3.102",
+      "  1794.970      0    0   3.102",
+    ]
+  })
+}

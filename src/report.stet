@@ -11,6 +11,19 @@ pub fn calibration(lags: [MeasuredLag]) -> Text {
   "Calibrated {valves}, with lags from {milliseconds(shortest)} to {milliseconds(longest)} ms.\n"
 }
 
+// Lists the triggers in the order that they're sent, with their times on the timer.
+pub fn triggers(shots: [Shot], lags: [MeasuredLag], instant: Int) -> Text {
+  var text = "   time ms  valve  row  lag ms\n"
+  for shot in shots {
+    time = milliseconds((instant - shot.lead) * rig.tick_micros).pad_start(10)
+    valve = "{shot.valve}".pad_start(6)
+    row = "{shot.row}".pad_start(4)
+    text.add("{time} {valve} {row} {milliseconds(lags[shot.valve]).pad_start(7)}\n")
+  }
+
+  text
+}
+
 // Says how many drops fell and how accurately, and lists every skipped pixel.
 pub fn outcome(plan: Schedule, worst_error: F64) -> Text {
   var text = "Released {plan.fired.size.with_noun("drop", "drops")}. "

@@ -40,6 +40,31 @@ pub fn Snapshot.text(self) -> Text {
   text
 }
 
+// The bit of each dot in a braille character, by its row and then its column.
+const braille_bits: [[u32; 2]; 4] = [[0x01, 0x08], [0x02, 0x10], [0x04, 0x20], [0x40, 0x80]]
+const blank_braille = 0x2800
+
+// Draws each drop as a braille dot, so that a few hundred valves fit across a terminal.
+pub fn Snapshot.braille(self) -> Text {
+  var text = "v".repeat(@width.ceil_div(2)) + "\n"
+  for top in 0..@height by 4 {
+    for left in 0..@width by 2 {
+      var code: u32 = blank_braille
+      for row in top..min(top + 4, @height) {
+        for column in left..min(left + 2, @width) {
+          if @has_drop[row * @width + column] { code |= braille_bits[row - top][column - left] }
+        }
+      }
+
+      text.push_char(Char.of(code) else panic("every set of dots is a character"))
+    }
+
+    text.push('\n')
+  }
+
+  text
+}
+
 // Returns how far the worst drop is from its own pixel, in millimeters. Returns none unless the
 // photo has just one drop for each shot.
 pub fn worst_error(photo: [Speck], shots: [Shot]) -> F64? {

@@ -11,3 +11,10 @@ test "a drop is measured against its own pixel, and not the nearest" {
   expect worst_error(photo, [Shot { lead: 0, valve: 1, row: 2 }, top_left]) is none
   expect worst_error(photo, [top_left]) is none
 }
+
+test "in braille, a character holds two columns and four rows" {
+  expect Snapshot(photo, 3, 5).braille() == "vv\n⠁⠄\n\u{2800}\u{2800}\n"
+
+  (valve, depth, dot) = each((1, 200.0, "⠈"), (0, 220.0, "⠂"), (0, 260.0, "⡀"), (1, 260.0, "⢀"))
+  expect Snapshot([Speck { valve: u16(valve), depth }], 2, 4).braille() == "v\n{dot}\n"
+}
