@@ -72,6 +72,7 @@ fn Exhibit.new(valves: Width, recovery: Recovery, seed: u64) -> Exhibit {
 
 // Shows the picture, and returns its part of the output.
 fn Exhibit.show(edit self, picture: Bitmap, instant: Instant, options: Options) -> Text {
+  // allow(slow-guard): checking the instant takes one square root for each picture.
   plan = with Controller = edit @curtain { @firmware.show(picture, instant) }
   worst = snapshot.worst_error(@curtain.photo, plan.fired) else panic("a drop is missing or stray")
   if worst > F64(rig.tolerance) { panic("a drop missed its pixel") }

@@ -1,0 +1,37 @@
+#!/bin/sh
+# Runs the built program at the size that the spec asks for, and at the widest that it allows.
+set -eu
+
+# Checks that the output has this many pictures, and that the drops in its snapshots and the pixels
+# in its lists of skips add up to this many. With no total, they only have to match the summaries.
+check() {
+  awk -v pictures="$1" -v pixels="${2:-}" '
+    /^Picture / { seen++ }
+    /^[ O]+$/ { drawn += gsub(/O/, "") }
+    /^Released / { gsub(/,/, "", $2); released += $2; if ($6 > 1) inaccurate++ }
+    /^Skipped / { gsub(/,/, "", $2); skipped += $2 }
+    /^  row / { for (i = 4; i <= NF; i++) listed += split($i, ends, "-") == 2 ? ends[2] - ends[1] + 1 : 1 }
+    END {
+      print seen " pictures: " drawn " of " released " drops drawn, " listed " of " skipped " skips listed"
+      exit !(seen == pictures && drawn > 0 && drawn == released && listed == skipped && !inaccurate \
+        && (pixels == "" || drawn + listed == pixels))
+    }' out
+}
+
+# Writes a raw PBM whose pixels are all black.
+solid() {
+  printf 'P4 %d %d\n' "$1" "$2"
+  head -c $((($1 + 7) / 8 * $2)) /dev/zero | tr '\0' '\377'
+}
+
+timeout 20 "$PROGRAM" draw --count 1000 --valves 300 --rows 128 > out
+check 1000
+
+solid 300 128 > one
+for _ in $(seq 1000); do cat one; done > thousand
+timeout 20 "$PROGRAM" print thousand > out
+check 1000 $((1000 * 300 * 128))
+
+solid 65535 128 > widest
+timeout 20 "$PROGRAM" print widest > out
+check 1 $((65535 * 128))
