@@ -15,9 +15,11 @@ claim settle_ticks * tick_micros
 // A drop falls g t² / 2. With t in microseconds, that's g t² / fall_scale.
 const fall_scale = 2_000_000_000_000
 
+pub spec fn longest_delay(lag: Int) -> Int { lag + lag_error + jitter }
+
 // Whether one shot of a valve that was measured at `lag` can let its drop go after `delay`.
 pub spec fn is_possible_delay(delay: Int, lag: Int) -> Bool {
-  lag - lag_error - jitter <= delay <= lag + lag_error + jitter
+  lag - lag_error - jitter <= delay <= longest_delay(lag)
 }
 
 // Whether a drop that has been falling for this long is within 1 mm of the row. The figures are
@@ -48,12 +50,8 @@ pub fn lead_ticks(row: Row, lag: MeasuredLag) -> u32 {
 
 // Returns how many ticks after a trigger a valve is sure to have recovered.
 pub fn busy_ticks(lag: MeasuredLag, recovery: Recovery) -> u32 {
-  claim every delay: Int {
-    if is_possible_delay(delay, lag) { delay + recovery <= result * tick_micros }
-  }
-
-  // A tick sooner, the slowest possible shot wouldn't have recovered.
-  claim (result - 1) * tick_micros < lag + lag_error + jitter + recovery
+  // By then the slowest possible shot has recovered, and a tick sooner it hadn't.
+  claim (result - 1) * tick_micros < longest_delay(lag) + recovery <= result * tick_micros
 
   u32((lag + lag_error + jitter + recovery).ceil_div(tick_micros))
 }
