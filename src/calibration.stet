@@ -20,20 +20,60 @@ pub FaultyValve is Shown {
 // The shortest and the longest of a valve's samples.
 type Spread { shortest: MeasuredLag, longest: MeasuredLag }
 
+// Whether a valve with this lag, give or take its jitter, could have broken the beam in this tick.
+// A fall of 50 mm takes 100,963 microseconds and a fraction.
+spec fn could_capture(lag: Int, tick: Int) -> Bool {
+  (lag - 50 + 100_963) / 10 <= tick <= (lag + 50 + 100_963) / 10
+}
+
+// Whether every capture so far came from valves that have these lags, and meet the datasheet.
+spec fn valves_have(lags: [Int]) -> Bool {
+  every Controller.beam_capture(valve) returned capture {
+    valve < lags.size
+      and rig.min_lag <= lags[valve] <= rig.max_lag
+      and capture is some(tick)
+      and could_capture(lags[valve], tick)
+  }
+}
+
+spec fn are_near(spreads: [Spread], lags: [Int]) -> Bool {
+  spreads.size <= lags.size and every valve, spread in spreads {
+    lags[valve] - lag_error <= spread.shortest <= spread.longest <= lags[valve] + lag_error
+  }
+}
+
 // Returns a lag for each valve, and leaves the curtain settled.
 pub fn measure_lags(valves: Size) -> List<MeasuredLag> {
   require valves <= rig.max_valves
+  claim if succeeds { result.size == valves }
+  claim every true_lags: List<Int> {
+    if true_lags.size == valves and valves_have(true_lags) {
+      succeeds and every valve, lag in result { (lag - true_lags[valve]).abs() <= lag_error }
+    }
+  }
 
   fire_all(valves)
   var spreads = List<Spread>()
   for valve in 0..valves {
+    invariant every true_lags: List<Int> {
+      if valves_have(true_lags) { are_near(spreads, true_lags) }
+    }
+
     lag = sample(u16(valve))
     spreads.push(Spread { shortest: lag, longest: lag })
   }
 
   for _ in 1..rounds {
+    invariant every true_lags: List<Int> {
+      if valves_have(true_lags) { are_near(spreads, true_lags) }
+    }
+
     fire_all(valves)
     for valve, edit spread in spreads {
+      invariant every true_lags: List<Int> {
+        if valves_have(true_lags) { are_near(spreads, true_lags) }
+      }
+
       lag = sample(u16(valve))
       spread = Spread { shortest: min(spread.shortest, lag), longest: max(spread.longest, lag) }
       if spread.longest - spread.shortest > 2 * lag_error {

@@ -18,13 +18,20 @@ pub fn earliest_instant(height: Height) -> Int {
 
 pub type Firmware {
   pub readonly lags: List<MeasuredLag>,
-  recovery: Recovery,
+  pub readonly recovery: Recovery,
 
   // For the latest picture's size, which the next one usually shares.
   timetable: Timetable,
 }
+  claim @timetable.lags.is_prefix_of(@lags), @timetable.recovery == @recovery
 
 pub fn Firmware.calibrate(valves: Width, recovery: Recovery) -> Firmware {
+  claim if succeeds {
+    result.recovery == recovery
+      and last calibration.measure_lags returned measured
+      and result.lags == measured
+  }
+
   lags = calibration.measure_lags(valves)
   Firmware { timetable: Timetable(lags, recovery, 1), lags, recovery }
 }
@@ -32,6 +39,16 @@ pub fn Firmware.calibrate(valves: Width, recovery: Recovery) -> Firmware {
 // Shows the picture on the leftmost valves, and leaves the curtain settled.
 pub fn Firmware.show(edit self, picture: Bitmap, instant: Instant) -> Schedule {
   require picture.width <= @lags.size, instant >= earliest_instant(picture.height)
+  claim @lags == old @lags, @recovery == old @recovery
+  claim result.accounts_for(picture)
+  claim result.hits_its_pixels(@lags)
+  claim result.lets_valves_recover(@lags, @recovery)
+  claim result.skips_only_busy_valves(@lags, @recovery)
+
+  // The valves get exactly the schedule's triggers, and the strobe flashes at the instant.
+  claim Controller.fire.calls.map(call => (call.args.valve, Int(call.args.tick)))
+    == result.fired.map(shot => (shot.valve, instant - shot.lead))
+  claim Controller.flash.calls.map(call => Int(call.args.tick)) == [instant]
 
   if not @timetable.fits(picture) {
     @timetable = Timetable(@lags[..picture.width], @recovery, picture.height)
