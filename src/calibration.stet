@@ -55,10 +55,6 @@ pub fn measure_lags(valves: Size) -> List<MeasuredLag> {
   fire_all(valves)
   var spreads = List<Spread>()
   for valve in 0..valves {
-    invariant every true_lags: List<Int> {
-      if valves_have(true_lags) { are_near(spreads, true_lags) }
-    }
-
     lag = sample(u16(valve))
     spreads.push(Spread { shortest: lag, longest: lag })
   }
@@ -70,10 +66,6 @@ pub fn measure_lags(valves: Size) -> List<MeasuredLag> {
 
     fire_all(valves)
     for valve, edit spread in spreads {
-      invariant every true_lags: List<Int> {
-        if valves_have(true_lags) { are_near(spreads, true_lags) }
-      }
-
       lag = sample(u16(valve))
       spread = Spread { shortest: min(spread.shortest, lag), longest: max(spread.longest, lag) }
       if spread.longest - spread.shortest > 2 * lag_error {

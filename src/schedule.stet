@@ -97,10 +97,6 @@ pub fn Timetable.new(lags: [MeasuredLag], recovery: Recovery, height: Height) ->
 
   var shots = List<Shot>()
   for row in 0..height {
-    invariant every v in 0..lags.size {
-      every r in 0..height { count_at(shots, v, r) == Int(r < row) }
-    }
-
     for valve, lag in lags {
       invariant every v in 0..lags.size {
         every r in 0..height {
@@ -143,6 +139,7 @@ pub fn Timetable.schedule(self, picture: Bitmap) -> Schedule {
       }
     }
 
+    // A valve's `ready` is past every one of its shots, and was set by one of them.
     invariant every done in fired {
       done.valve < @width and ready[done.valve] <= done.lead - @busy_ticks[done.valve]
     }
