@@ -97,3 +97,11 @@ test "--schedule lists each trigger, early by its fall and its valve's lag" with
     ]
   })
 }
+
+test "the shapes take turns, unless one is chosen" with scenarios {
+  with_tool(() => {
+    turns = run_command("draw --count 2").stdout.lines()
+    stars = run_command("draw --count 2 --shape star").stdout.lines()
+    expect turns[4..31] != stars[4..31] and turns[36..63] == stars[36..63]
+  })
+}
