@@ -19,3 +19,15 @@
    simulated drops are, not where they were meant to be.
 6. A picture or an instant that the curtain can't honor is refused with a reason, before any water
    falls. It's never cropped or shifted.
+
+## Other rules
+- Rows and columns count from 0 at the top left. Pictures and a file's lines count from 1.
+- When two pixels are too close for their valve, the lower one gets the drop. Skips are listed even
+  with `--quiet`.
+- The earliest instant that's accepted allows for the tallest picture's bottom row, lit or not, and
+  for the slowest valve in the rating. The refusal says what that instant is.
+- An instant has to be a whole number of ticks, and a recovery time can be at most 500 ms.
+- The curtain has as many valves as the widest picture, and narrower ones use the leftmost valves.
+- A sketch's short lines are filled out with gaps. Any character but `#`, `.` and trailing blanks is
+  refused. In a PBM, black pixels are the drops.
+- The same command and seed always print the same output.
