@@ -43,11 +43,11 @@ finds a faulty valve, 2 for a picture or an option that's refused, and 3 if the 
 | Calibration | Eight drops from each valve, timed to a light beam 50 mm down |
 | Accuracy | Every drop is within **1 mm** of its pixel |
 
-Low rows pass the nozzles closer together in time, so with the default valves, pixels may be skipped
+Low rows leave the valves closer together in time, so with the default valves, pixels may be skipped
 from about row 30 down.
 
-The firmware (src/firmware.stet, with calibration, schedule and timing) uses no floating-point
-physics, and reaches the curtain only through the `Controller` port in src/rig.stet.
+The firmware (src/firmware.stet, with calibration, schedule and timing) works in whole
+numbers, and reaches the curtain only through the `Controller` port in src/rig.stet.
 src/simulator.stet is on the other side of that port.
 
 ## What's proved
