@@ -52,6 +52,8 @@ pub fn measure_lags(valves: Size) -> List<MeasuredLag> {
     }
   }
 
+  claim timing.has_settled()
+
   fire_all(valves)
   var spreads = List<Spread>()
   for valve in 0..valves {

@@ -32,8 +32,32 @@ pub fn Firmware.calibrate(valves: Width, recovery: Recovery) -> Firmware {
       and result.lags == measured
   }
 
+  // A valve fires once for each start of the timer. The curtain has settled before the next start,
+  // and at the end, even if a valve was faulty.
+  claim before Controller.fire(valve, _) {
+    Controller.restart_timer called
+      and after Controller.fire(earlier, _) returned _ {
+        earlier != valve or Controller.restart_timer called
+      }
+  }
+
+  claim before Controller.restart_timer() { timing.has_settled() }
+  claim timing.has_settled()
+
   lags = calibration.measure_lags(valves)
   Firmware { timetable: Timetable(lags, recovery, 1), lags, recovery }
+}
+
+spec fn is_after_triggers(tick: Int) -> Bool {
+  every Controller.fire(_, earlier) returned _ { earlier <= tick }
+}
+
+// Whether the valve has recovered from each of its triggers so far, however slow those shots were.
+spec fn has_recovered(valve: rig.Valve, tick: Int, lags: [MeasuredLag], recovery: Int) -> Bool {
+  valve < lags.size
+    and every Controller.fire(fired, earlier) returned _ {
+      fired != valve or (tick - earlier) * 10 >= timing.longest_delay(lags[valve]) + recovery
+    }
 }
 
 // Shows the picture on the leftmost valves, and leaves the curtain settled.
@@ -50,6 +74,20 @@ pub fn Firmware.show(edit self, picture: Bitmap, instant: Instant) -> Schedule {
     == result.fired.map(shot => (shot.valve, instant - shot.lead))
   claim Controller.flash.calls.map(call => Int(call.args.tick)) == [instant]
 
+  // The timer restarts first, and the triggers and then the flash follow in order of time.
+  claim before Controller.restart_timer() { Controller.fire never called }
+  claim before Controller.fire(_, tick) {
+    Controller.restart_timer called and Controller.flash never called and is_after_triggers(tick)
+  }
+
+  claim before Controller.flash(tick) {
+    Controller.restart_timer called and is_after_triggers(tick)
+  }
+
+  // No valve is fired before it has recovered, and the next picture finds the curtain settled.
+  claim before Controller.fire(valve, tick) { has_recovered(valve, tick, old @lags, old @recovery) }
+  claim timing.has_settled()
+
   if not @timetable.fits(picture) {
     @timetable = Timetable(@lags[..picture.width], @recovery, picture.height)
   }
@@ -60,8 +98,18 @@ pub fn Firmware.show(edit self, picture: Bitmap, instant: Instant) -> Schedule {
 }
 
 fn play(shots: [Shot], instant: Instant) {
+  claim timing.has_settled()
+
   Controller.restart_timer()
-  for shot in shots { Controller.fire(shot.valve, u32(instant - shot.lead)) }
+  for at, shot in shots {
+    invariant every Controller.fire(valve, tick) returned _ {
+      any i in 0..at { shots[i].valve == valve and instant - shots[i].lead == tick }
+    }
+
+    Controller.fire(shot.valve, u32(instant - shot.lead))
+  }
+
+  prove is_after_triggers(instant)
   Controller.flash(u32(instant))
   Controller.wait_until(u32(instant + settle_ticks))
 }

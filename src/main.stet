@@ -12,6 +12,10 @@ import ./rig { Controller, Recovery, tick_micros }
 import ./simulator { Curtain }
 import ./snapshot { Snapshot }
 
+// Only these two drive the valves. Each restarts the timer first, and leaves the curtain settled,
+// so no valve is still recovering when the next one begins.
+claim never uses Controller except [Firmware.calibrate, Firmware.show]
+
 // Times a simulated water curtain's valves, so that falling drops form a picture for one instant.
 data Options {
   at: InstantTime = 1s,          // the instant, from the start of each picture's run

@@ -1,5 +1,5 @@
 // Works out, in whole numbers, how early to trigger a valve and how long to leave it alone.
-import ./rig { Depth, Recovery, Row, gravity, jitter, tick_micros }
+import ./rig { Controller, Depth, Recovery, Row, gravity, jitter, tick_micros }
 
 // A measured lag is off by at most the jitter, and half a tick for the timer's rounding.
 pub const lag_error = jitter + tick_micros / 2
@@ -11,6 +11,17 @@ pub const settle_ticks = 100_000
 
 claim settle_ticks * tick_micros
   > rig.max_lag + jitter + max(rig.max_recovery, fall_micros(rig.pool_depth))
+
+// Whether each trigger so far was followed by a wait that's long enough for any valve to recover,
+// and for its drop to reach the pool. In microseconds, the slowest drop that calibration accepts
+// leaves after 4,160, and falls for 782,062.
+pub spec fn has_settled() -> Bool {
+  after Controller.fire(_, fired) returned _ {
+    any Controller.wait_until(waited) returned _ {
+      (waited - fired) * 10 >= 4_160 + max(rig.max_recovery, 782_062)
+    }
+  }
+}
 
 // A drop falls g t² / 2. With t in microseconds, that's g t² / fall_scale.
 const fall_scale = 2_000_000_000_000
