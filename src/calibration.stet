@@ -42,6 +42,11 @@ spec fn are_near(spreads: [Spread], lags: [Int]) -> Bool {
   }
 }
 
+spec fn has_fired_since_restart(valve: Valve) -> Bool {
+  Controller.restart_timer called
+    and after Controller.restart_timer() returned _ { Controller.fire(valve) called }
+}
+
 // Returns a lag for each valve, and leaves the curtain settled.
 pub fn measure_lags(valves: Size) -> List<MeasuredLag> {
   require valves <= rig.max_valves
@@ -52,6 +57,11 @@ pub fn measure_lags(valves: Size) -> List<MeasuredLag> {
     }
   }
 
+  // The beam is read as `could_capture` supposes: after a trigger at tick 0, and a wait for its
+  // drop.
+  claim before Controller.fire(_, tick) { tick == 0 }
+  claim before Controller.beam_capture(valve) { has_fired_since_restart(valve) }
+  claim before Controller.beam_capture(_) { timing.has_settled() }
   claim timing.has_settled()
 
   fire_all(valves)
@@ -84,7 +94,12 @@ fn fire_all(valves: Size) {
   require valves <= rig.max_valves
 
   Controller.restart_timer()
-  for valve in 0..valves { Controller.fire(u16(valve), 0) }
+  for valve in 0..valves {
+    invariant every done in 0..valve { has_fired_since_restart(u16(done)) }
+
+    Controller.fire(u16(valve), 0)
+  }
+
   Controller.wait_until(settle_ticks)
 }
 

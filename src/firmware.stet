@@ -32,6 +32,9 @@ pub fn Firmware.calibrate(valves: Width, recovery: Recovery) -> Firmware {
       and result.lags == measured
   }
 
+  claim if succeeds { result.lags.size == valves }
+  claim fails == (calibration.measure_lags failed _)
+
   // A valve fires once for each start of the timer. The curtain has settled before the next start,
   // and at the end, even if a valve was faulty.
   claim before Controller.fire(valve, _) {
@@ -93,11 +96,22 @@ pub fn Firmware.show(edit self, picture: Bitmap, instant: Instant) -> Schedule {
   }
 
   plan = @timetable.schedule(picture)
+  prove every shot in plan.fired { shot.lead <= instant } by {
+    timing.lead_grows(
+      shot.row,
+      @lags[shot.valve],
+      u8(picture.height - 1),
+      rig.max_lag + timing.lag_error,
+    )
+  }
+
   play(plan.fired, instant)
   plan
 }
 
 fn play(shots: [Shot], instant: Instant) {
+  // No trigger falls before the timer's start.
+  proved require every shot in shots { shot.lead <= instant }
   claim timing.has_settled()
 
   Controller.restart_timer()

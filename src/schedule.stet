@@ -126,6 +126,7 @@ pub fn Timetable.schedule(self, picture: Bitmap) -> Schedule {
   claim result.lets_valves_recover(@lags, @recovery)
   claim result.skips_only_busy_valves(@lags, @recovery)
   claim is_in_order(result.fired)
+  claim every shot in result.fired { shot.lead == timing.lead_ticks(shot.row, @lags[shot.valve]) }
 
   var fired = List<Shot>(), skipped = List<Shot>()
 

@@ -59,6 +59,12 @@ pub fn lead_ticks(row: Row, lag: MeasuredLag) -> u32 {
   u32((fall_micros(rig.row_depth(row)) + lag + tick_micros / 2) / tick_micros)
 }
 
+// A lower row or a slower valve never needs a shorter lead.
+pub proof fn lead_grows(row: Row, lag: MeasuredLag, lower_row: Row, longer_lag: MeasuredLag) {
+  require row <= lower_row, lag <= longer_lag
+  claim lead_ticks(row, lag) <= lead_ticks(lower_row, longer_lag)
+}
+
 // Returns how many ticks after a trigger a valve is sure to have recovered.
 pub fn busy_ticks(lag: MeasuredLag, recovery: Recovery) -> u32 {
   // By then the slowest possible shot has recovered, and a tick sooner it hadn't.
