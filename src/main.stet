@@ -16,6 +16,19 @@ import ./snapshot { Snapshot }
 // so no valve is still recovering when the next one begins.
 claim never uses Controller except [Firmware.calibrate, Firmware.show]
 
+// The options reach the curtain and the firmware as they were given.
+claim before Curtain.new(_, recovery, seed) {
+  any cli.read<Options> returned options {
+    recovery == options.recovery.micros() and seed == options.seed
+  }
+}
+
+claim before Firmware.show(firmware, _, instant) {
+  any cli.read<Options> returned options {
+    firmware.recovery == options.recovery.micros() and instant * 10 == options.at.micros()
+  }
+}
+
 // Times a simulated water curtain's valves, so that falling drops form a picture for one instant.
 data Options {
   at: InstantTime = 1s,          // the instant, from the start of each picture's run
@@ -67,6 +80,8 @@ fn checked_instant(at: InstantTime, tallest: Height) -> Instant {
 
 // The firmware, and the curtain that it's wired to.
 type Exhibit { firmware: Firmware, curtain: Curtain }
+  // The curtain holds the firmware to the recovery time that it was given.
+  claim @curtain.recovery == @firmware.recovery
 
 fn Exhibit.new(valves: Width, recovery: Recovery, seed: u64) -> Exhibit {
   var curtain = Curtain(valves, recovery, seed)
@@ -143,6 +158,10 @@ fn report_error(exit_code: u8, message: Str) -> u8 {
 }
 
 fn main() -> u8 {
+  // So the same command and seed always print the same output.
+  claim never uses Random
+  claim never uses Clock
+
   options = cli.read<Options>("waterfall") catch e { return cli.report(e) }
   run(options) catch failure {
     return match failure {

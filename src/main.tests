@@ -1,4 +1,6 @@
 // These tests run the real main on a simulated machine.
+import sim
+import tasks
 import server/scenarios { CommandResult, run_command }
 
 fn with_tool(scene: fn()) {
@@ -104,4 +106,30 @@ test "the shapes take turns, unless one is chosen" with scenarios {
     stars = run_command("draw --count 2 --shape star").stdout.lines()
     expect turns[4..31] != stars[4..31] and turns[36..63] == stars[36..63]
   })
+}
+
+test "--seed picks the valves, and the same seed prints the same output" with scenarios {
+  with_tool(() => {
+    outputs = ["1", "2", "2", "4294967298"].map(seed => run_command("draw --seed {seed}").stdout)
+    expect outputs[0] == run_command("draw").stdout
+    expect outputs[1] == outputs[2]
+    expect Set.of(outputs.map(output => copy output.lines()[0])).size == 3
+  })
+}
+
+// Fires an exhibit's valve at tick 0 and at this one, behind its firmware's back.
+fn fire_twice(recovery: Recovery, tick: rig.Tick) {
+  var exhibit = Exhibit(1, recovery, 1)
+  with Controller = edit exhibit.curtain {
+    Controller.restart_timer()
+    Controller.fire(0, 0)
+    Controller.fire(0, tick)
+  }
+}
+
+// Its drop leaves 950 to 4,050 microseconds after the trigger.
+test "an exhibit's curtain holds each valve to the recovery time that was given" {
+  fire_twice(20_000, 2_405)
+  sim.allow_panics(1)
+  expect tasks.isolated(() => fire_twice(20_000, 2_094)) fails _
 }

@@ -12,7 +12,7 @@ type Solenoid { lag: Int, last_release: Int? = none }
 
 pub type Curtain {
   solenoids: List<Solenoid>,
-  recovery: Recovery,
+  pub readonly recovery: Recovery,
   rng: random.Rng,
   now: Int = 0,
   timer_start: Int = 0,
@@ -24,6 +24,8 @@ pub type Curtain {
 
 // The seed picks each valve's lag, and each shot's jitter.
 pub fn Curtain.new(valves: Size, recovery: Recovery, seed: u64) -> Curtain {
+  claim result.recovery == recovery
+
   var rng = random.new(seed)
   solenoids = List.filled_by(valves, _ => Solenoid { lag: rng.between(rig.min_lag, rig.max_lag) })
   Curtain { solenoids, recovery, rng }
@@ -58,6 +60,9 @@ pub Curtain is Controller {
   }
 
   fn fire(edit self, valve: Valve, tick: Tick) {
+    // This only returns if the valve had recovered.
+    claim if (old @solenoids)[valve].last_release is some(last) { @now >= last + @recovery }
+
     @wait_until(tick)
     edit solenoid = @solenoids[valve]
     if solenoid.last_release is some(last) and @now < last + @recovery {
