@@ -91,10 +91,12 @@ fn Exhibit.new(valves: Width, recovery: Recovery, seed: u64) -> Exhibit {
 
 // Shows the picture, and returns its part of the output.
 fn Exhibit.show(edit self, picture: Bitmap, instant: Instant, options: Options) -> Text {
+  // The photo has passed its check, against the schedule that was played.
+  claim last Firmware.show returned plan and snapshot.is_faithful(@curtain.photo, plan.fired)
+
   // allow(slow-guard): checking the instant takes one square root for each picture.
   plan = with Controller = edit @curtain { @firmware.show(picture, instant) }
-  worst = snapshot.worst_error(@curtain.photo, plan.fired) else panic("a drop is missing or stray")
-  if worst > F64(rig.tolerance) { panic("a drop missed its pixel") }
+  worst = snapshot.checked_error(@curtain.photo, plan.fired)
 
   var text = ""
   if options.schedule {

@@ -133,3 +133,17 @@ test "an exhibit's curtain holds each valve to the recovery time that was given"
   sim.allow_panics(1)
   expect tasks.isolated(() => fire_twice(20_000, 2_094)) fails _
 }
+
+// Shows a picture's bottom row on these valves, with firmware that measured those of seed 1.
+fn show_on_valves(seed: u64) -> Text {
+  var exhibit = Exhibit { firmware: Exhibit(8, 0, 1).firmware, curtain: Curtain(8, 0, seed) }
+  command = Command.draw(Drawing { shape: none })
+  options = Options { schedule: false, braille: false, quiet: true, command }
+  exhibit.show(Bitmap.drawn_by(8, 128, (_, row) => row == 127), 100_000, options)
+}
+
+test "a picture is stopped if the valves have changed since their calibration" {
+  expect show_on_valves(1).starts_with("Released 8 drops.")
+  sim.allow_panics(1)
+  expect tasks.isolated(() => show_on_valves(2)) fails _
+}

@@ -65,12 +65,34 @@ pub fn Snapshot.braille(self) -> Text {
   text
 }
 
+// Whether the photo has just one drop for each shot, within 1 mm of that shot's pixel. The figures
+// are written out, so that a slip in the constants can't loosen the check unnoticed.
+pub spec fn is_faithful(photo: [Speck], shots: [Shot]) -> Bool {
+  photo.size == shots.size and every i, shot in shots {
+    photo[i].valve == shot.valve and (photo[i].depth - F64(200 + 20 * Int(shot.row))).abs() <= 1.0
+  }
+}
+
+// Returns the worst error, and panics if the photo isn't what the shots were meant to make.
+pub fn checked_error(photo: [Speck], shots: [Shot]) -> F64 {
+  claim is_faithful(photo, shots)
+  claim result == worst_error(photo, shots)
+
+  worst = worst_error(photo, shots) else panic("a drop is missing or stray")
+  if not (worst <= F64(rig.tolerance)) { panic("a drop missed its pixel") }
+  worst
+}
+
 // Returns how far the worst drop is from its own pixel, in millimeters. Returns none unless the
 // photo has just one drop for each shot.
 pub fn worst_error(photo: [Speck], shots: [Shot]) -> F64? {
+  claim if result is some(worst) { (worst <= 1.0) == is_faithful(photo, shots) }
+
   if photo.size != shots.size { return none }
   var worst = 0.0
   for i, shot in shots {
+    invariant (worst <= 1.0) == is_faithful(photo[..i], shots[..i])
+
     if photo[i].valve != shot.valve { return none }
     worst = max(worst, (photo[i].depth - F64(rig.row_depth(shot.row))).abs())
   }

@@ -1,3 +1,6 @@
+import sim
+import tasks
+
 const photo = [Speck { valve: 2, depth: 239.5 }, Speck { valve: 0, depth: 200.25 }]
 
 test "each drop is drawn at its nearest pixel" {
@@ -17,4 +20,15 @@ test "in braille, a character holds two columns and four rows" {
 
   (valve, depth, dot) = each((1, 200.0, "⠈"), (0, 220.0, "⠂"), (0, 260.0, "⡀"), (1, 260.0, "⢀"))
   expect Snapshot([Speck { valve: u16(valve), depth }], 2, 4).braille() == "v\n{dot}\n"
+}
+
+fn check_top_left(depth: F64) -> F64 {
+  checked_error([Speck { valve: 0, depth }], [Shot { lead: 0, valve: 0, row: 0 }])
+}
+
+test "a drop may be 1 mm from its pixel, and no more" {
+  expect check_top_left(each(199.0, 201.0)) == 1.0
+  sim.allow_panics(1)
+  depth = each(198.999, 201.001, F64.infinity(), F64.nan())
+  expect tasks.isolated(() => check_top_left(depth)) fails _
 }
