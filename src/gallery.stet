@@ -6,6 +6,8 @@ pub type Shape = heart | star | face | umbrella | spiral
 
 // Successive frames turn the shape a little, so that a series isn't one picture repeated.
 pub fn draw(shape: Shape, frame: Int, width: Width, height: Height) -> Bitmap {
+  claim result.width == width, result.height == height
+
   copies = max(width / height, 1)
   tile_width = width / copies
   margin = (width - copies * tile_width) / 2

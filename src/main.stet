@@ -29,6 +29,12 @@ claim before Firmware.show(firmware, _, instant) {
   }
 }
 
+// No picture is found to be too large or too late once the water is running.
+claim before Exhibit.show(exhibit, picture, instant, _) {
+  picture.width <= exhibit.firmware.lags.size
+    and instant >= firmware.earliest_instant(picture.height)
+}
+
 // Times a simulated water curtain's valves, so that falling drops form a picture for one instant.
 data Options {
   at: InstantTime = 1s,          // the instant, from the start of each picture's run
@@ -70,6 +76,12 @@ type RecoveryTime = Duration where 0 <= it.micros() <= rig.max_recovery, "must b
 type Refusal { message: Text }
 
 fn checked_instant(at: InstantTime, tallest: Height) -> Instant {
+  claim succeeds == (at.micros() >= firmware.earliest_instant(tallest) * 10)
+  claim if succeeds { result * 10 == at.micros() }
+  claim if succeeds {
+    every height in 1..=tallest { result >= firmware.earliest_instant(height) }
+  }
+
   earliest = firmware.earliest_instant(tallest) * tick_micros * 1us
   if at < earliest {
     fail Refusal { message: "the bottom row can't fall in time: --at must be at least {earliest}" }
@@ -84,6 +96,10 @@ type Exhibit { firmware: Firmware, curtain: Curtain }
   claim @curtain.recovery == @firmware.recovery
 
 fn Exhibit.new(valves: Width, recovery: Recovery, seed: u64) -> Exhibit {
+  claim if succeeds {
+    result.firmware.lags.size == valves and result.firmware.recovery == recovery
+  }
+
   var curtain = Curtain(valves, recovery, seed)
   calibrated = with Controller = edit curtain { Firmware.calibrate(valves, recovery) }
   Exhibit { firmware: calibrated, curtain }
@@ -93,6 +109,8 @@ fn Exhibit.new(valves: Width, recovery: Recovery, seed: u64) -> Exhibit {
 fn Exhibit.show(edit self, picture: Bitmap, instant: Instant, options: Options) -> Text {
   // The photo has passed its check, against the schedule that was played.
   claim last Firmware.show returned plan and snapshot.is_faithful(@curtain.photo, plan.fired)
+
+  claim @firmware.lags == old @firmware.lags, @firmware.recovery == old @firmware.recovery
 
   // allow(slow-guard): checking the instant takes one square root for each picture.
   plan = with Controller = edit @curtain { @firmware.show(picture, instant) }
@@ -133,7 +151,9 @@ fn read_pictures(file: cli.FileOrDash) -> List<Bitmap> {
 fn print_file(options: Options, file: cli.FileOrDash) {
   pictures = read_pictures(file)
   var widest: Width = 1, tallest: Height = 1
-  for picture in pictures {
+  for at, picture in pictures {
+    invariant every seen in pictures[..at] { seen.width <= widest and seen.height <= tallest }
+
     widest = max(widest, picture.width)
     tallest = max(tallest, picture.height)
   }
@@ -159,13 +179,9 @@ fn report_error(exit_code: u8, message: Str) -> u8 {
   io.report(exit_code, "waterfall: {system.unquoted_line(message)}")
 }
 
-fn main() -> u8 {
-  // So the same command and seed always print the same output.
-  claim never uses Random
-  claim never uses Clock
-
-  options = cli.read<Options>("waterfall") catch e { return cli.report(e) }
-  run(options) catch failure {
+// Does the work, reports any failure, and returns the exit code.
+fn exit_code_of(work: fn() fails FaultyValve | Refusal | io.Error) -> u8 {
+  work() catch failure {
     return match failure {
       FaultyValve(e) => report_error(1, "{e}")
       Refusal(e) => report_error(2, e.message)
@@ -174,4 +190,22 @@ fn main() -> u8 {
   }
 
   0
+}
+
+fn main() -> u8 {
+  // So the same command and seed always print the same output.
+  claim never uses Random
+  claim never uses Clock
+
+  // A faulty valve exits with 1, and no picture is shown on it.
+  claim if Firmware.calibrate failed _ { result == 1 and Firmware.show never called }
+
+  // A refusal exits with 2, before any water falls.
+  claim if run failed Refusal { .. } { result == 2 and Firmware.calibrate never called }
+
+  claim if run failed io.Error { .. } { result == 3 }
+  claim if run returned _ { result == 0 }
+
+  options = cli.read<Options>("waterfall") catch e { return cli.report(e) }
+  exit_code_of(() => run(options))
 }
