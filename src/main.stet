@@ -10,6 +10,7 @@ import ./picture_file
 import ./report
 import ./rig { Controller, Recovery, tick_micros }
 import ./simulator { Curtain }
+import ./skip_list
 import ./snapshot { Snapshot }
 
 // Only these two drive the valves. Each restarts the timer first, and leaves the curtain settled,
@@ -109,6 +110,11 @@ fn Exhibit.new(valves: Width, recovery: Recovery, seed: u64) -> Exhibit {
 fn Exhibit.show(edit self, picture: Bitmap, instant: Instant, options: Options) -> Text {
   // The photo has passed its check, against the schedule that was played.
   claim last Firmware.show returned plan and snapshot.is_faithful(@curtain.photo, plan.fired)
+
+  // The text ends with a list of the pixels that got no drop.
+  claim last Firmware.show returned plan
+    and plan.accounts_for(picture)
+    and skip_list.ends_with_list(result, plan.skipped)
 
   claim @firmware.lags == old @firmware.lags, @firmware.recovery == old @firmware.recovery
 

@@ -1,6 +1,7 @@
 // Words what the technician is told.
 import ./rig
 import ./schedule { Schedule, Shot }
+import ./skip_list
 import ./timing { MeasuredLag }
 
 fn milliseconds(micros: Size) -> Text { "{micros / 1000}.{(micros % 1000).zero_pad(3)}" }
@@ -26,33 +27,12 @@ pub fn triggers(shots: [Shot], lags: [MeasuredLag], instant: Int) -> Text {
 
 // Says how many drops fell and how accurately, and lists every skipped pixel.
 pub fn outcome(plan: Schedule, worst_error: F64) -> Text {
+  claim result.starts_with("Released {plan.fired.size.with_noun("drop", "drops")}. ")
+  claim skip_list.ends_with_list(result, plan.skipped)
+
   var text = "Released {plan.fired.size.with_noun("drop", "drops")}. "
   text.add("Worst error {worst_error.to_fixed(2)} mm, of {rig.tolerance} mm allowed.\n")
-  if plan.skipped.is_empty() { return text + "No pixels skipped.\n" }
-
-  text.add("Skipped {plan.skipped.size.with_noun("pixel", "pixels")} while valves recovered:\n")
-  add_pixels(edit text, plan.skipped)
-  text
-}
-
-// Adds a line for each row, such as "  row 7: columns 0-3 9".
-fn add_pixels(edit text: Text, shots: [Shot]) {
-  var columns_by_row = List.filled(rig.max_rows, List<Int>())
-  for shot in shots { columns_by_row[shot.row].push(shot.valve) }
-  for row, edit columns in columns_by_row {
-    if columns.is_empty() { continue }
-    columns.sort()
-    text.add("  row {row}: {if columns.size == 1 { "column" } else { "columns" }}")
-    for i, column in columns {
-      if columns.get(i - 1) != column - 1 {
-        text.add(" {column}")
-      } else if columns.get(i + 1) != column + 1 {
-        text.add("-{column}")
-      }
-    }
-
-    text.push('\n')
-  }
+  text + skip_list.text(plan.skipped)
 }
 
 test "skipped pixels are listed by row, with neighbors as ranges" {

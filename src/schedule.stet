@@ -57,7 +57,7 @@ pub spec fn is_in_order(shots: [Shot]) -> Bool {
   }
 }
 
-spec fn count_at(shots: [Shot], valve: Int, row: Int) -> Int {
+pub spec fn count_at(shots: [Shot], valve: Int, row: Int) -> Int {
   shots.count(shot => shot.valve == valve and shot.row == row)
 }
 
