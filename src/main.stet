@@ -135,8 +135,16 @@ fn Exhibit.show(edit self, picture: Bitmap, instant: Instant, options: Options) 
   text + report.outcome(plan, worst)
 }
 
+spec fn has_written_each_picture() -> Bool {
+  after Exhibit.show returned text { Stdout.write(text.bytes) called }
+}
+
 // Shows `count` pictures, none of which is larger than `widest` by `tallest`.
 fn show_all(options: Options, count: Int, widest: Width, tallest: Height, next: fn(Int) -> Bitmap) {
+  // Each picture's text is written before the next picture is shown, and so is the last one's.
+  claim before Exhibit.show { has_written_each_picture() }
+  claim if succeeds { has_written_each_picture() }
+
   instant = checked_instant(options.at, tallest)
   var exhibit = Exhibit(widest, options.recovery.micros(), options.seed)
   io.with_stdout(add => {
@@ -155,6 +163,19 @@ fn read_pictures(file: cli.FileOrDash) -> List<Bitmap> {
 }
 
 fn print_file(options: Options, file: cli.FileOrDash) {
+  // Each of the file's pictures is shown once, in order.
+  claim before picture_file.parse(input) {
+    last io.Reader.read_all returned contents and contents == input
+  }
+
+  claim before Exhibit.show(_, picture, _, _) {
+    last picture_file.parse returned parsed and parsed.get(Exhibit.show.calls.size) == picture
+  }
+
+  claim if succeeds {
+    last picture_file.parse returned parsed and Exhibit.show.calls.size == parsed.size
+  }
+
   pictures = read_pictures(file)
   var widest: Width = 1, tallest: Height = 1
   for at, picture in pictures {
