@@ -11,18 +11,42 @@ pub type Bitmap { pub readonly width: Width, pub readonly height: Height, bits: 
 
 pub fn row_bytes(width: Width) -> Size { (width + 7) / 8 }
 
+// Whether the pixel is set, in rows of `stride` bytes that are packed as above.
+pub spec fn has_bit(bits: [u8], stride: Int, column: Int, row: Int) -> Bool {
+  bits.get(row * stride + column / 8) is some(byte)
+    and column >= 0
+    and (byte >> (7 - column % 8)) & 1 == 1
+}
+
 pub fn Bitmap.of_bits(width: Width, height: Height, bits: [u8]) -> Bitmap {
   require bits.size == row_bytes(width) * height
+  claim result.width == width, result.height == height
+  claim every row in 0..height {
+    every column in 0..width {
+      result.is_lit(column, row) == has_bit(bits, (width + 7) / 8, column, row)
+    }
+  }
 
   Bitmap { width, height, bits }
 }
 
 // Makes a picture from a function that says whether the pixel at a column and a row is lit.
 pub fn Bitmap.drawn_by(width: Width, height: Height, is_lit: fn(Int, Int) -> Bool) -> Bitmap {
+  claim result.width == width, result.height == height
+  claim every row in 0..height {
+    every column in 0..width { result.is_lit(column, row) == is_lit(column, row) }
+  }
+
   stride = row_bytes(width)
   var bits = List.filled(stride * height, u8(0))
   for row in 0..height {
     for column in 0..width {
+      invariant every r in 0..height {
+        every c in 0..width {
+          has_bit(bits, stride, c, r) == ((r < row or (r == row and c < column)) and is_lit(c, r))
+        }
+      }
+
       bits[row * stride + column / 8] |= u8(Int(is_lit(column, row))) << (7 - column % 8)
     }
   }
