@@ -30,4 +30,6 @@
 - The curtain has as many valves as the widest picture, and narrower ones use the leftmost valves.
 - A sketch's short lines are filled out with gaps. Any character but `#`, `.` and trailing blanks is
   refused. In a PBM, black pixels are the drops.
+- Only blanks may follow a raw PBM's pixels, since a comment there could be pixels that its header
+  didn't count. One whose header ends with CR LF is refused if it has a byte to spare.
 - The same command and seed always print the same output.

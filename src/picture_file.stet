@@ -12,6 +12,7 @@ pub type Problem =
   | too_tall
   | bad_character(Int)
   | bad_header
+  | extra_line_feed
   | bad_pixel
   | truncated
 
@@ -26,6 +27,7 @@ pub BadPicture is Shown {
       :too_tall => "it's taller than the curtain's {rig.max_rows} rows"
       :bad_character(line) => "line {line} has something other than # and ."
       :bad_header => "a PBM header needs P1 or P4, a width and a height"
+      :extra_line_feed => "a raw PBM's header has to end with one blank, and not CR LF"
       :bad_pixel => "a plain PBM's pixels have to be 0 or 1"
       :truncated => "the file ends before its last pixel"
     }
@@ -77,18 +79,17 @@ fn from_lines(lines: [[u8]]) -> Bitmap {
 }
 
 const digits = ascii_set("0123456789")
+const blanks = ascii_set_where(byte => byte.is_space())
 const line_ends = ascii_set("\r\n")
 
 type PbmReader { input: [u8], at: Size = 0 } where at <= input.size
 
 fn read_pbms(input: [u8], edit pictures: List<Bitmap>) {
   var reader = PbmReader { input }
-  while reader.at < input.size {
-    pictures.push(reader.read_picture())
-    reader.skip_blanks()
-  }
+  while reader.at < input.size { pictures.push(reader.read_picture()) }
 }
 
+// Stops where the next picture should begin.
 fn PbmReader.read_picture(edit self) -> Bitmap {
   ['P', form] = @input.slice(@at, @at + 2) else fail Problem.bad_header
   if form is not ('1' | '4') { fail Problem.bad_header }
@@ -120,6 +121,7 @@ fn PbmReader.read_plain(edit self, width: Width, height: Height) -> Bitmap {
     @at += 1
   }
 
+  @skip_blanks()
   Bitmap.drawn_by(width, height, (column, row) => pixels[row * width + column])
 }
 
@@ -130,7 +132,13 @@ fn PbmReader.read_raw(edit self, width: Width, height: Height) -> Bitmap {
   if not separator.is_space() { fail Problem.bad_header }
   end = @at + 1 + bitmap.row_bytes(width) * height
   bits = @input.slice(@at + 1, end) else fail Problem.truncated
-  @at = end
+
+  // A byte to spare after CR LF means that the line feed has pushed the pixels along.
+  has_spare_byte = @input.get(end) is some(next) and next != 'P'
+  if has_spare_byte and @input[@at..].starts_with("\r\n") { fail Problem.extra_line_feed }
+
+  // No comment may follow, since it could be pixels that the header didn't count.
+  @at = @input.skip(end, blanks)
   Bitmap.of_bits(width, height, bits)
 }
 

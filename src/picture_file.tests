@@ -62,6 +62,27 @@ test "more pixels than the header promised are refused" {
   expect parse("P1 1 1 1 0") fails BadPicture { number: 2, problem: :bad_header }
 }
 
+test "a raw PBM's extra pixels are refused, even if they look like a comment" {
+  expect parse(each("P4 8 1 a#bcd", "P4 8 1 a #")) fails BadPicture {
+    number: 2,
+    problem: :bad_header,
+  }
+
+  expect rows_of("P4 8 1 a\nP4 1 1 a\r\n") == [".##....#", "."]
+  expect rows_of("P1 1 1 1 # the end") == ["#"]
+}
+
+test "a raw PBM isn't shifted by a header that ends with CR LF" {
+  last_pixels = each("a", "#", " ", "\n")
+  expect parse("P4\r\n8 1\r\n{last_pixels}") fails BadPicture {
+    number: 1,
+    problem: :extra_line_feed,
+  }
+
+  // With no byte to spare, the line feed is the first of the pixels.
+  expect rows_of("P4 8 1\r\nP4 8 1\r\n") == ["....#.#.", "....#.#."]
+}
+
 test "damaged input is read or refused, and never panics" (position: u8, new_byte: u8?) {
   var input = copy each("P1\n#c\n3 2\n101\n010\nP4 9 2\nabcd\n", "#.#\n.#\n\n##\n").bytes
   index = Int(position) % input.size
