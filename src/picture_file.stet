@@ -4,6 +4,7 @@
 // empty line separates two pictures. PBM is Netpbm's bitmap format, in its plain form (P1) or its
 // raw one (P4). Black pixels are drops, and images may follow one another.
 import ./bitmap { Bitmap, Height, Width }
+import ./formats
 import ./rig
 
 pub type Problem =
@@ -38,6 +39,13 @@ pub BadPicture is Shown {
 
 // Returns at least one picture, or fails at the first that the curtain can't print.
 pub fn parse(input: [u8]) -> List<Bitmap> {
+  spec sketches = formats.sketches_in(input)
+  claim if not input.starts_with("P") {
+    succeeds == (sketches.size > 0 and every sketch in sketches { formats.is_printable(sketch) })
+  }
+
+  claim if succeeds and not input.starts_with("P") { formats.shows_sketches(result, sketches) }
+
   var pictures = List<Bitmap>()
   {
     if input.starts_with("P") {
@@ -58,22 +66,39 @@ fn checked_size(width: Int, height: Int) -> (Width, Height) {
 }
 
 fn read_sketches(input: [u8], edit pictures: List<Bitmap>) {
-  lines = input.split('\n').map(line => line.trim_end())
-  var start = 0
-  for end in 0..=lines.size {
-    if lines.get(end) is some(line) and not line.is_empty() {
-      if not line.all(c => c is '#' | '.') { fail Problem.bad_character(end + 1) }
-      continue
-    }
+  require pictures.is_empty()
+  spec sketches = formats.sketches_in(input)
+  claim succeeds
+    == (sketches.size > 0 and every sketch in sketches { formats.is_printable(sketch) })
+  claim if succeeds { formats.shows_sketches(pictures, sketches) }
 
-    if end > start { pictures.push(from_lines(lines[start..end])) }
-    start = end + 1
+  lines = input.split('\n').map(line => line.trim_end())
+  prove lines == input.parts('\n').map(line => line.trim_end())
+  groups = lines.split_where(line => line.is_empty())
+  prove sketches == groups.filter(sketch => not sketch.is_empty())
+  var first_line = 1
+  for at, group in groups {
+    spec done = groups[..at].filter(sketch => not sketch.is_empty())
+
+    invariant formats.shows_sketches(pictures, done)
+    invariant every sketch in done { formats.is_printable(sketch) }
+
+    if not group.is_empty() { pictures.push(read_sketch(group, first_line)) }
+    first_line += group.size + 1
   }
 
   if pictures.is_empty() { fail Problem.no_pixels }
 }
 
-fn from_lines(lines: [[u8]]) -> Bitmap {
+fn read_sketch(lines: [[u8]], first_line: Int) -> Bitmap {
+  proved require lines.size > 0 and every line in lines { line.size > 0 }
+  claim succeeds == formats.is_printable(lines)
+  claim if succeeds { formats.shows_sketch(result, lines) }
+
+  for row, line in lines {
+    if not line.all(c => c is '#' | '.') { fail Problem.bad_character(first_line + row) }
+  }
+
   (width, height) = checked_size(lines.map(line => line.size).max() else 0, lines.size)
   Bitmap.drawn_by(width, height, (column, row) => lines[row].get(column) == '#')
 }
