@@ -167,3 +167,20 @@ test "a faulty valve is named, and exits with 1" with scenarios {
     },
   )
 }
+
+test "each fault in a file is explained" with scenarios {
+  (input, reason) = each(
+    ("\n", "it has no pixels"),
+    ("P1 65536 1", "it's wider than the 65535 valves that the controller can address"),
+    ("P1 1 99999999999999999999", "it's taller than the curtain's 128 rows"),
+    ("\n\n#\n#x", "line 4 has something other than # and ."),
+    ("P2 1 1 1", "a PBM header needs P1 or P4, a width and a height"),
+    ("P4 8 1\r\na", "a raw PBM's header has to end with one blank, and not CR LF"),
+    ("P1 1 1 2", "a plain PBM's pixels have to be 0 or 1"),
+    ("P1 2 1 1", "the file ends before its last pixel"),
+  )
+
+  with_tool(() => {
+    expect run_command("print -", input: input) == refusal("picture 1: {reason}")
+  })
+}

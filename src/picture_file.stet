@@ -46,6 +46,15 @@ pub fn parse(input: [u8]) -> List<Bitmap> {
 
   claim if succeeds and not input.starts_with("P") { formats.shows_sketches(result, sketches) }
 
+  // The PBMs account for the whole file, and one is only refused if it's bad.
+  claim if succeeds and input.starts_with("P") {
+    formats.shows_pbms(result, input) and formats.pbm_start(input, result.size) == input.size
+  }
+
+  claim if input.starts_with("P") and fails BadPicture { number, .. } {
+    formats.is_bad_after(input, number - 1)
+  }
+
   var pictures = List<Bitmap>()
   {
     if input.starts_with("P") {
@@ -110,12 +119,29 @@ const line_ends = ascii_set("\r\n")
 type PbmReader { input: [u8], at: Size = 0 } where at <= input.size
 
 fn read_pbms(input: [u8], edit pictures: List<Bitmap>) {
+  require pictures.is_empty()
+  claim formats.shows_pbms(pictures, input)
+  claim if succeeds { formats.pbm_start(input, pictures.size) == input.size }
+  claim if fails { formats.is_bad_after(input, pictures.size) }
+
   var reader = PbmReader { input }
-  while reader.at < input.size { pictures.push(reader.read_picture()) }
+  while reader.at < input.size {
+    invariant reader.input == input and reader.at == formats.pbm_start(input, pictures.size)
+    invariant formats.shows_pbms(pictures, input)
+
+    pictures.push(reader.read_picture())
+  }
 }
 
 // Stops where the next picture should begin.
 fn PbmReader.read_picture(edit self) -> Bitmap {
+  claim @input == old @input
+  claim succeeds == formats.is_pbm_at(@input, old @at)
+  claim if succeeds { formats.shows_pbm_at(result, @input, old @at) }
+  claim if succeeds {
+    formats.header_at(@input, old @at) is some(header) and @at == formats.pixels_end(@input, header)
+  }
+
   ['P', form] = @input.slice(@at, @at + 2) else fail Problem.bad_header
   if form is not ('1' | '4') { fail Problem.bad_header }
   @at += 2
@@ -128,6 +154,14 @@ fn PbmReader.read_picture(edit self) -> Bitmap {
 
 // Returns none if the number is too large for an Int.
 fn PbmReader.read_number(edit self) -> Int? {
+  claim @input == old @input
+  claim succeeds == (formats.number_after(@input, old @at) is not none)
+  claim if succeeds {
+    formats.number_after(@input, old @at) is some(number)
+      and @at == number.end
+      and if number.value <= Int.max_value() { result == number.value } else { result is none }
+  }
+
   before_blanks = @at
   @skip_blanks()
   start = @at
@@ -137,8 +171,19 @@ fn PbmReader.read_number(edit self) -> Int? {
 }
 
 fn PbmReader.read_plain(edit self, width: Width, height: Height) -> Bitmap {
+  spec header = formats.Header { is_raw: false, width, height, end: (old @at) }
+  claim @input == old @input
+  claim succeeds == formats.has_pixels(@input, header)
+  claim if succeeds {
+    formats.shows_pixels(result, @input, header) and @at == formats.pixels_end(@input, header)
+  }
+
   var pixels = List<Bool>()
-  for _ in 0..width * height {
+  for index in 0..width * height {
+    invariant @input == old @input and @at == formats.digits_end(@input, header.end, index)
+    invariant pixels.size == index
+    invariant every i in 0..index { formats.plain_pixel(@input, header.end, i) == pixels[i] }
+
     @skip_blanks()
     digit = @input.get(@at) else fail Problem.truncated
     if digit is not ('0' | '1') { fail Problem.bad_pixel }
@@ -151,6 +196,13 @@ fn PbmReader.read_plain(edit self, width: Width, height: Height) -> Bitmap {
 }
 
 fn PbmReader.read_raw(edit self, width: Width, height: Height) -> Bitmap {
+  spec header = formats.Header { is_raw: true, width, height, end: (old @at) }
+  claim @input == old @input
+  claim succeeds == formats.has_pixels(@input, header)
+  claim if succeeds {
+    formats.shows_pixels(result, @input, header) and @at == formats.pixels_end(@input, header)
+  }
+
   // Just one blank ends the header, since the first pixels may look like more.
   @skip_comment()
   separator = @input.get(@at) else fail Problem.truncated
@@ -168,7 +220,12 @@ fn PbmReader.read_raw(edit self, width: Width, height: Height) -> Bitmap {
 }
 
 fn PbmReader.skip_blanks(edit self) {
+  claim @input == old @input, @at == formats.token_start(@input, old @at)
+
   loop {
+    invariant @input == old @input
+      and formats.token_start(@input, @at) == formats.token_start(@input, old @at)
+
     @skip_comment()
     if not (@input.get(@at) is some(byte) and byte.is_space()) { return }
     @at += 1
@@ -177,6 +234,8 @@ fn PbmReader.skip_blanks(edit self) {
 
 // Stops at the end of the comment's line.
 fn PbmReader.skip_comment(edit self) {
+  claim @input == old @input, @at == formats.comment_end(@input, old @at)
+
   if @input.get(@at) != '#' { return }
   rest = @input[@at..]
   @at += rest.find_in(line_ends) else rest.size
