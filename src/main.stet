@@ -116,6 +116,15 @@ fn Exhibit.show(edit self, picture: Bitmap, instant: Instant, options: Options) 
     and plan.accounts_for(picture)
     and skip_list.ends_with_list(result, plan.skipped)
 
+  // The snapshot is taken from the photo, and has a drop at each pixel that was fired, and no
+  // other.
+  claim if not options.quiet and not options.braille {
+    last Firmware.show returned plan
+      and last Snapshot.text(seen) returned drawn
+      and seen.shows(picture, plan.fired)
+      and result.contains(drawn)
+  }
+
   claim @firmware.lags == old @firmware.lags, @firmware.recovery == old @firmware.recovery
 
   // allow(slow-guard): checking the instant takes one square root for each picture.
@@ -129,6 +138,12 @@ fn Exhibit.show(edit self, picture: Bitmap, instant: Instant, options: Options) 
 
   if not options.quiet {
     seen = Snapshot(@curtain.photo, picture.width, picture.height)
+    prove seen.shows(picture, plan.fired) by {
+      prove every i, shot in plan.fired { snapshot.is_nearest(@curtain.photo[i], shot.row) } by {
+        snapshot.near_is_nearest(@curtain.photo[i], shot.row)
+      }
+    }
+
     text.add(if options.braille { seen.braille() } else { seen.text() })
   }
 

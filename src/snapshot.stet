@@ -1,16 +1,47 @@
 // Turns the strobe's photo into text, and measures it against the schedule.
-import ./bitmap { Height, Width }
+import ./bitmap { Bitmap, Height, Width }
 import ./rig
 import ./schedule { Shot }
 import ./simulator { Speck }
 
 // Which of the pixels have a drop nearest to them, row by row from the top.
 pub type Snapshot { width: Width, height: Height, has_drop: List<Bool> }
+  claim @has_drop.size == @width * @height
+
+// Whether it's as large as the picture, and has a drop just where one of the shots was aimed.
+pub spec fn Snapshot.shows(self, picture: Bitmap, shots: [Shot]) -> Bool {
+  @width == picture.width and @height == picture.height and every row in 0..@height {
+    every column in 0..@width {
+      @has_drop[row * @width + column]
+        == any shot in shots { shot.valve == column and shot.row == row }
+    }
+  }
+}
+
+pub spec fn is_nearest(speck: Speck, row: Int) -> Bool {
+  ((speck.depth - 200.0) / 20.0).round().to_int() == row
+}
 
 // Every drop has to be inside the frame.
 pub fn Snapshot.new(photo: [Speck], width: Width, height: Height) -> Snapshot {
+  proved require every speck in photo { speck.valve < width }
+  claim result.width == width, result.height == height
+  claim every row in 0..height {
+    every column in 0..width {
+      result.has_drop[row * width + column]
+        == any speck in photo { speck.valve == column and is_nearest(speck, row) }
+    }
+  }
+
   var has_drop = List.filled(width * height, false)
-  for speck in photo {
+  for at, speck in photo {
+    invariant every r in 0..height {
+      every c in 0..width {
+        has_drop[r * width + c]
+          == any seen in photo[..at] { seen.valve == c and is_nearest(seen, r) }
+      }
+    }
+
     rows_down = (speck.depth - F64(rig.top_row_depth)) / F64(rig.pixel_size)
     row = rows_down.round().to_int(0, height - 1) else panic("a drop is outside the frame")
     has_drop[row * width + speck.valve] = true
@@ -19,25 +50,49 @@ pub fn Snapshot.new(photo: [Speck], width: Width, height: Height) -> Snapshot {
   Snapshot { width, height, has_drop }
 }
 
+// A drop that's within 1 mm of its row is nearest to that row.
+pub proof fn near_is_nearest(speck: Speck, row: rig.Row) {
+  require (speck.depth - F64(200 + 20 * Int(row))).abs() <= 1.0
+  claim is_nearest(speck, row)
+}
+
+// A row's line has an O for each drop and a space for each gap, and stops at the last drop.
+spec fn line_of(pixels: [Bool]) -> [u8] {
+  last = pixels.find_last_where(is_drop => is_drop) else return "\n"
+  pixels[..last].flat_map(is_drop => if is_drop { "O ".bytes } else { "  ".bytes }) + "O\n"
+}
+
 // Draws a line of nozzles, and the drops below them. A character is about half as wide as it's
 // tall, so each pixel takes two.
 pub fn Snapshot.text(self) -> Text {
+  claim result
+    == "v ".repeat(@width - 1) + "v\n" + range_list(0, @height).flat_map(row => line_of(@row(row)))
+
   var text = "v ".repeat(@width - 1) + "v\n"
   for row in 0..@height {
-    pixels = @has_drop[row * @width..(row + 1) * @width]
-    if pixels.find_last_where(is_drop => is_drop) is some(last) {
-      for is_drop in pixels[..last] {
-        text.push(if is_drop { 'O' } else { ' ' })
-        text.push(' ')
-      }
-
-      text.push('O')
-    }
-
-    text.push('\n')
+    add_line(edit text, @has_drop[row * @width..(row + 1) * @width])
   }
 
   text
+}
+
+spec fn Snapshot.row(self, row: Int) -> [Bool] {
+  if 0 <= row < @height { @has_drop[row * @width..(row + 1) * @width] } else { [] }
+}
+
+fn add_line(edit text: Text, pixels: [Bool]) {
+  claim text == old text + line_of(pixels)
+
+  if pixels.find_last_where(is_drop => is_drop) is some(last) {
+    for is_drop in pixels[..last] {
+      text.push(if is_drop { 'O' } else { ' ' })
+      text.push(' ')
+    }
+
+    text.push('O')
+  }
+
+  text.push('\n')
 }
 
 // The bit of each dot in a braille character, by its row and then its column.
