@@ -1,4 +1,5 @@
 // These tests run the real main on a simulated machine.
+import random
 import sim
 import tasks
 import server/scenarios { CommandResult, run_command }
@@ -182,5 +183,146 @@ test "each fault in a file is explained" with scenarios {
 
   with_tool(() => {
     expect run_command("print -", input: input) == refusal("picture 1: {reason}")
+  })
+}
+
+// What follows judges the command by its file and its output alone, and uses none of its code.
+type Pixel = (Int, Int)  // a column and a row
+data Sample { width: Int, height: Int, lit: Set<Pixel> }
+type Format = sketch | plain_pbm | raw_pbm
+
+// Mostly tall and dense, so that pixels are skipped.
+fn random_sample(edit rng: random.Rng) -> Sample {
+  (width, height) = (rng.between(1, 11), min(rng.between(1, 160), 128))
+  density = rng.float().sqrt()
+  var lit = Set<Pixel>()
+  for at in 0..width * height {
+    if rng.chance(density) { lit.add((at % width, at / width)) }
+  }
+
+  Sample { width, height, lit }
+}
+
+fn Sample.written(self, format: Format) -> List<u8> {
+  var file = concat([
+    match format {
+      :sketch => "\n"
+      :plain_pbm => "P1\n# a comment\n{@width} {@height}\n"
+      :raw_pbm => "P4 {@width} {@height}\n"
+    },
+  ])
+
+  for row in 0..@height {
+    pixels = List.filled_by(@width, column => @lit.has((column, row)))
+    match format {
+      :sketch => file.extend(pixels.map(is_lit => if is_lit { "#" } else { "." }).join("") + "\n")
+      :plain_pbm => file.extend(pixels.map(is_lit => "{Int(is_lit)}").join(" ") + "\n")
+      :raw_pbm => for eight in pixels.chunks(8) {
+        var byte: u8 = 0xff  // The padding is black, and has to be ignored.
+        for bit, is_lit in eight { byte ^= u8(Int(not is_lit)) << (7 - bit) }
+        file.push(byte)
+      }
+    }
+  }
+
+  file
+}
+
+fn number(text: Str) -> Int { text.replace(",", "").to_int() else panic("it's a number") }
+
+fn drops_in_text(lines: [Str]) -> List<Pixel> {
+  var drops = List<Pixel>()
+  for row, line in lines {
+    for at, byte in line.bytes {
+      expect byte == ' ' or (byte == 'O' and at % 2 == 0)
+      if byte == 'O' { drops.push((at / 2, row)) }
+    }
+  }
+
+  drops
+}
+
+// Unicode numbers a braille character's dots down the left, down the right, and along the bottom.
+const dots: List<Pixel> = [(0, 0), (0, 1), (0, 2), (1, 0), (1, 1), (1, 2), (0, 3), (1, 3)]
+
+fn drops_in_braille(lines: [Str]) -> List<Pixel> {
+  var drops = List<Pixel>()
+  for down, line in lines {
+    for across, cell in line.char_list() {
+      for bit, (column, row) in dots {
+        if (Int(cell) >> bit) & 1 == 1 { drops.push((2 * across + column, 4 * down + row)) }
+      }
+    }
+  }
+
+  drops
+}
+
+fn listed_skips(lines: [Str]) -> List<Pixel> {
+  var skips = List<Pixel>()
+  for line in lines {
+    words = line.words().list()
+    row = number(words[1].trim_suffix(":"))
+    for range in words[3..] {
+      (first, last) = range.cut('-')
+      for column in number(first)..=number(last else first) { skips.push((column, row)) }
+    }
+  }
+
+  skips
+}
+
+// Returns the pixels that the triggers are for, and expects each to be on time for a 1 s instant.
+fn checked_triggers(lines: [Str], recovery: Int) -> List<Pixel> {
+  var pixels = List<Pixel>(), ready = Map<Int, Int>(), previous = 0
+  for line in lines {
+    [time, valve, row, lag] = line.words().map(word => number(word.replace(".", ""))) else {
+      panic("a trigger has four numbers")
+    }
+
+    seconds = F64(1_000_000 - time - lag) / 1e6
+    expect (4905.0 * seconds * seconds - F64(200 + 20 * row)).abs() < 0.1
+    expect time >= previous and time >= (ready.get(valve) else 0)
+    ready[valve] = time + lag + 105 + recovery
+    previous = time
+    pixels.push((valve, row))
+  }
+
+  pixels
+}
+
+fn expect_accounted_for(sample: Sample, lines: [Str], recovery: Int, is_braille: Bool) {
+  nozzles = lines.find_where(line => line.starts_with("v")) else panic("there's a snapshot")
+  summary = nozzles + 1 + sample.height.ceil_div(if is_braille { 4 } else { 1 })
+  snapshot_lines = lines[nozzles + 1..summary]
+  drops = if is_braille { drops_in_braille(snapshot_lines) } else { drops_in_text(snapshot_lines) }
+  skips = listed_skips(lines[summary + 2..])
+
+  expect (drops + skips).sorted() == sample.lit.keys().sorted()
+  expect checked_triggers(lines[2..nozzles], recovery).sorted() == drops.sorted()
+  expect number(lines[summary].words().list()[1]) == drops.size
+  expect lines[summary + 1].starts_with(if skips.is_empty() { "No pixels" } else { "Skipped" })
+}
+
+test "each pixel of a file is drawn or listed, just once" (
+  seed: u64,
+  format: Format,
+  is_braille: Bool,
+) with scenarios {
+  var rng = random.new(seed)
+  samples = [random_sample(edit rng), random_sample(edit rng)]
+  recovery = rng.below(1 << rng.between(8, 18))
+  flags = "--schedule --seed {seed} --recovery {recovery}us"
+    + if is_braille { " --braille" } else { "" }
+  with_tool(() => {
+    scenarios.write_file("samples", samples.flat_map(sample => sample.written(format)))
+    ran = run_command("print samples {flags}")
+    parts = ran.stdout.split_text("\nPicture ").list()[1..]
+    expect ran.exit_code == 0 and parts.size == samples.size
+    for i, sample in samples {
+      lines = parts[i].lines()
+      expect lines[0] == "{i + 1}, {sample.width} by {sample.height}, at 1s"
+      expect_accounted_for(sample, lines, recovery, is_braille)
+    }
   })
 }
