@@ -17,6 +17,9 @@ import ./snapshot { Snapshot }
 // so no valve is still recovering when the next one begins.
 claim never uses Controller except [Firmware.calibrate, Firmware.show]
 
+// A lag is only known from the calibration run.
+claim never uses Curtain.true_lag
+
 // The options reach the curtain and the firmware as they were given.
 claim before Curtain.new(_, recovery, seed) {
   any cli.read<Options> returned options {

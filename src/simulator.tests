@@ -63,3 +63,14 @@ test "valves differ, within the datasheet's range" (seed: u64) {
   lags = Curtain(50, 1000, seed).solenoids.map(solenoid => solenoid.lag)
   expect lags.all(lag => 1000 <= lag <= 4000) and lags.any(lag => lag != lags[0])
 }
+
+// A gentler simulation would let a careless firmware through.
+test "lags and jitter reach both ends of the datasheet's ranges, and go no further" {
+  lags = Curtain(30_000, 0, 1).solenoids.map(solenoid => solenoid.lag)
+  expect lags.min() == 1000 and lags.max() == 4000
+
+  var curtain = curtain_with_lag(2000)
+  for shot in 0..2000 { curtain.fire(0, u32(shot * 1000)) }
+  delays = List.filled_by(2000, shot => curtain.drops[shot].released - shot * 10_000)
+  expect delays.min() == 1950 and delays.max() == 2050
+}
