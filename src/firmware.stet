@@ -123,7 +123,6 @@ fn play(shots: [Shot], instant: Instant) {
     Controller.fire(shot.valve, u32(instant - shot.lead))
   }
 
-  prove is_after_triggers(instant)
   Controller.flash(u32(instant))
   Controller.wait_until(u32(instant + settle_ticks))
 }

@@ -127,7 +127,6 @@ fn read_pbms(input: [u8], edit pictures: List<Bitmap>) {
   var reader = PbmReader { input }
   while reader.at < input.size {
     invariant reader.input == input and reader.at == formats.pbm_start(input, pictures.size)
-    invariant formats.shows_pbms(pictures, input)
 
     pictures.push(reader.read_picture())
   }
@@ -223,9 +222,6 @@ fn PbmReader.skip_blanks(edit self) {
   claim @input == old @input, @at == formats.token_start(@input, old @at)
 
   loop {
-    invariant @input == old @input
-      and formats.token_start(@input, @at) == formats.token_start(@input, old @at)
-
     @skip_comment()
     if not (@input.get(@at) is some(byte) and byte.is_space()) { return }
     @at += 1

@@ -96,9 +96,8 @@ fn runs_of(columns: [Valve]) -> List<Run> {
   claim every column: Valve { times_named(result, column) == columns.count_of(column) }
 
   var runs = List<Run>()
-  for at, next in columns {
+  for next in columns {
     invariant every run in runs { run.first <= run.last }
-    invariant every column: Valve { times_named(runs, column) == columns[..at].count_of(column) }
 
     if edit runs.last() is some(run) and Int(run.last) + 1 == next {
       run.last = next

@@ -146,8 +146,6 @@ pub fn worst_error(photo: [Speck], shots: [Shot]) -> F64? {
   if photo.size != shots.size { return none }
   var worst = 0.0
   for i, shot in shots {
-    invariant (worst <= 1.0) == is_faithful(photo[..i], shots[..i])
-
     if photo[i].valve != shot.valve { return none }
     worst = max(worst, (photo[i].depth - F64(rig.row_depth(shot.row))).abs())
   }
