@@ -51,21 +51,56 @@ numbers, and reaches the curtain only through the `Controller` port in src/rig.s
 src/simulator.stet is on the other side of that port.
 
 ## What's proved
+These hold for every run that doesn't panic. That the program never panics isn't proved.
+
+**From the file to the pictures**
+- Each picture has just the size and the pixels that the file gives it, as a sketch or in either
+  kind of PBM. No picture is left out, and a file's contents are only refused if they're malformed
+  or don't fit the curtain. src/formats.stet says what a file means.
+- Each of those pictures is shown once, in order.
+
+**The firmware**
 - Calibration accepts valves that meet the table above, and measures each lag to within 55 µs.
 - With lags measured that well, every scheduled drop is within 1 mm of its pixel at the instant,
   whatever the jitter does.
-- Within a picture, no valve is triggered before it has recovered.
-- Each lit pixel of the bitmap is scheduled or listed as skipped, just once, and no other pixel is.
-- A pixel is skipped only if its valve may still be recovering from an earlier drop.
-- The controller is sent exactly the scheduled triggers, and one flash at the instant.
+- Each lit pixel is scheduled or skipped, just once, and no other pixel is. A pixel is skipped only
+  if its valve may still be recovering from an earlier drop.
+- The controller is sent exactly the scheduled triggers, in order of time, and then one flash at the
+  instant. An instant that's accepted leaves time for all of them.
+- No valve is triggered before it has recovered, if it meets the table. Within a picture, its
+  triggers are far enough apart. Each picture, and each round of calibration, restarts the timer,
+  and ends with a wait that lets every valve recover and every drop land. A round fires a valve just
+  once, and no other code drives the valves.
+
+These proofs stop at the `Controller` port. They take it that the controller waits for each tick,
+and that its valves, its beam and its drops behave as the table says.
+
+**From the schedule to the output**
+- Each picture's text ends with a list that names every skipped pixel once, and no other.
+- Its snapshot has an `O` at each pixel that was fired, and at no other. That rests on the check of
+  the photo below, and doesn't cover `--braille`.
+- That text is written to standard output before the next picture is shown.
+
+**The command**
+- The firmware gets `--at` and `--recovery` unchanged, and the simulator gets `--recovery` and
+  `--seed`. The program uses no clock, and no other source of chance.
+- A picture that doesn't fit, or an instant that's too early, is found before any water falls.
+- A refusal exits with 2. A faulty valve exits with 1, and no picture is shown.
 
 ## What's checked on every run
-The simulator stops the program if a valve is triggered before it has recovered, which also covers
-calibration and the gap between pictures. Each simulated drop is measured against its own pixel, and
-the program stops if one is missing, stray or more than 1 mm off.
+The simulator stops the program if a valve is triggered before it has recovered. Each simulated drop
+is measured against its own pixel, and the program stops if one is missing, stray or more than 1 mm
+off. It's proved that these checks use the given recovery time and 1 mm, and that every picture's
+photo is checked.
 
 ## What's only tested
-Reading files into bitmaps and looking up their pixels, drawing the shapes, the simulator itself,
-refusing an instant that's too early, and the printed text, including the list of skipped pixels.
-The scheduler is also compared with a plain version, and on short columns with a search for a choice
-that skips fewer pixels.
+- The simulator's physics, and that its valves meet the table.
+- That calibration finds a valve that doesn't meet the table.
+- Reading the command line, opening the file, and exiting with 3 when output is lost.
+- The pictures that `draw` makes, and how many.
+- The rest of the text: braille snapshots, `--schedule`, the headings, the figures for the lags and
+  the worst error, and the reasons for refusals.
+
+Random files in each format are run through the command, and the output is read back and compared
+with their pixels. The scheduler is also compared with a plain version, and on short columns with a
+search for a choice that skips fewer pixels.
