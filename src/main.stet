@@ -250,6 +250,7 @@ fn main() -> u8 {
 
   claim if run failed io.Error { .. } { result == 3 }
   claim if run returned _ { result == 0 }
+  claim run called or cli.read<Options> failed _
 
   options = cli.read<Options>("waterfall") catch e { return cli.report(e) }
   exit_code_of(() => run(options))
