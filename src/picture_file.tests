@@ -83,6 +83,12 @@ test "a raw PBM isn't shifted by a header that ends with CR LF" {
   expect rows_of("P4 8 1\r\nP4 8 1\r\n") == ["....#.#.", "....#.#."]
 }
 
+// The last row of this diagonal is the same byte as a space.
+test "a raw PBM isn't shifted by any other header that runs past its one blank" {
+  header = each("P4\n8 3 \n", "P4\n8 3\n\n", "P4 8 3  ", "P4 8 3# by hand\n\n")
+  expect parse(concat([header, [0x80, 0x40, 0x20]])) fails BadPicture { number: 1, .. }
+}
+
 test "damaged input is read or refused, and never panics" (position: u8, new_byte: u8?) {
   var input = copy each("P1\n#c\n3 2\n101\n010\nP4 9 2\nabcd\n", "#.#\n.#\n\n##\n").bytes
   index = Int(position) % input.size
