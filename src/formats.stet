@@ -137,6 +137,15 @@ pub spec fn pixels_end(input: [u8], header: Header) -> Int {
   if 0 <= end <= input.size { input.skip(end, blanks) } else { end }
 }
 
+// Whether a raw PBM could be read in a second way, by taking more blanks or comments for its
+// header, and the blanks after it for its last pixels.
+pub spec fn could_be_shifted(input: [u8], header: Header) -> Bool {
+  first = comment_end(input, header.end) + 1
+  any later in first + 1..=token_start(input, header.end) {
+    later + (header.width + 7) / 8 * header.height <= pixels_end(input, header)
+  }
+}
+
 // Where a file's PBM starts, counting from 0.
 pub spec fn pbm_start(input: [u8], index: Int) -> Int {
   if index <= 0 { return 0 }

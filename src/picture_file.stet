@@ -198,6 +198,7 @@ fn PbmReader.read_raw(edit self, width: Width, height: Height) -> Bitmap {
   spec header = formats.Header { is_raw: true, width, height, end: (old @at) }
   claim @input == old @input
   claim succeeds == formats.has_pixels(@input, header)
+  claim if succeeds { not formats.could_be_shifted(@input, header) }
   claim if succeeds {
     formats.shows_pixels(result, @input, header) and @at == formats.pixels_end(@input, header)
   }

@@ -1,3 +1,5 @@
+import random
+
 // Writes each picture as its rows, with a slash between them.
 fn rows_of(input: [u8]) -> List<Text> {
   parse(input).map(picture => {
@@ -87,6 +89,29 @@ test "a raw PBM isn't shifted by a header that ends with CR LF" {
 test "a raw PBM isn't shifted by any other header that runs past its one blank" {
   header = each("P4\n8 3 \n", "P4\n8 3\n\n", "P4 8 3  ", "P4 8 3# by hand\n\n")
   expect parse(concat([header, [0x80, 0x40, 0x20]])) fails BadPicture { number: 1, .. }
+}
+
+// Returns up to `most` of the pieces, joined.
+fn some_of(edit rng: random.Rng, pieces: [Str], most: Int) -> Text {
+  var text = ""
+  for _ in 0..rng.between(0, most) { text.add(pieces[rng.below(pieces.size)]) }
+  text
+}
+
+test "a raw PBM is read as it was meant, or refused, whatever surrounds its pixels" (seed: u64) {
+  var rng = random.new(seed)
+  spacing = [" ", "\t", "\r", "\n", "#\n", "# c\n"]
+  ending = some_of(edit rng, spacing, 2) + spacing[rng.below(spacing.size)]
+  pixels = some_of(edit rng, [" ", "\t", "\r", "\n", "#", "P", "a"], 5) + each("\n", " ", "a")
+  padding = some_of(edit rng, [" ", "\r", "\n"], 2)
+  copies = each(1, 2)
+  pictures = parse("P4 8 {pixels.size}{ending}{pixels}{padding}".repeat(copies)) catch _ {
+    // A file with no byte to spare is never in doubt.
+    expect not (spacing.has(ending) and padding.is_empty())
+    return
+  }
+
+  expect pictures == List.filled(copies, Bitmap.of_bits(8, pixels.size, pixels))
 }
 
 test "damaged input is read or refused, and never panics" (position: u8, new_byte: u8?) {
