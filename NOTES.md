@@ -31,5 +31,6 @@
 - A sketch's short lines are filled out with gaps. Any character but `#`, `.` and trailing blanks is
   refused. In a PBM, black pixels are the drops.
 - Only blanks may follow a raw PBM's pixels, since a comment there could be pixels that its header
-  didn't count. One whose header ends with CR LF is refused if it has a byte to spare.
+  didn't count. If its first byte of pixels looks like a blank or a `#`, as when the header ends
+  with CR LF, not even blanks may follow, since the picture could then start in two places.
 - The same command and seed always print the same output.

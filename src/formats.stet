@@ -84,16 +84,15 @@ pub spec fn plain_pixel(input: [u8], start: Int, index: Int) -> Bool? {
   if digit == '0' or digit == '1' { digit == '1' } else { none }
 }
 
-// A raw PBM's rows follow one blank, and are padded to whole bytes.
+// A raw PBM's rows follow one blank, and are padded to whole bytes. If they begin as more of the
+// header would, only the next PBM may follow them.
 pub spec fn raw_bits(input: [u8], header: Header) -> [u8]? {
   separator = comment_end(input, header.end)
   end = raw_end(input, header)
   if not (0 <= separator < end <= input.size and input[separator].is_space()) { return none }
-  is_shifted = input[separator] == '\r'
-    and input.get(separator + 1) == '\n'
-    and end < input.size
-    and input[end] != 'P'
-  if is_shifted { none } else { input[separator + 1..end] }
+  is_unclear =
+    token_start(input, separator + 1) > separator + 1 and end < input.size and input[end] != 'P'
+  if is_unclear { none } else { input[separator + 1..end] }
 }
 
 spec fn raw_end(input: [u8], header: Header) -> Int {

@@ -176,7 +176,7 @@ test "each fault in a file is explained" with scenarios {
     ("P1 1 99999999999999999999", "it's taller than the curtain's 128 rows"),
     ("\n\n#\n#x", "line 4 has something other than # and ."),
     ("P2 1 1 1", "a PBM header needs P1 or P4, a width and a height"),
-    ("P4 8 1\r\na", "a raw PBM's header has to end with one blank, and not CR LF"),
+    ("P4 8 1\r\na", "a raw PBM needs just one blank before its pixels, and none after them"),
     ("P1 1 1 2", "a plain PBM's pixels have to be 0 or 1"),
     ("P1 2 1 1", "the file ends before its last pixel"),
   )

@@ -13,7 +13,7 @@ pub type Problem =
   | too_tall
   | bad_character(Int)
   | bad_header
-  | extra_line_feed
+  | spare_bytes
   | bad_pixel
   | truncated
 
@@ -28,7 +28,7 @@ pub BadPicture is Shown {
       :too_tall => "it's taller than the curtain's {rig.max_rows} rows"
       :bad_character(line) => "line {line} has something other than # and ."
       :bad_header => "a PBM header needs P1 or P4, a width and a height"
-      :extra_line_feed => "a raw PBM's header has to end with one blank, and not CR LF"
+      :spare_bytes => "a raw PBM needs just one blank before its pixels, and none after them"
       :bad_pixel => "a plain PBM's pixels have to be 0 or 1"
       :truncated => "the file ends before its last pixel"
     }
@@ -210,9 +210,9 @@ fn PbmReader.read_raw(edit self, width: Width, height: Height) -> Bitmap {
   end = @at + 1 + bitmap.row_bytes(width) * height
   bits = @input.slice(@at + 1, end) else fail Problem.truncated
 
-  // A byte to spare after CR LF means that the line feed has pushed the pixels along.
+  // With a byte to spare, pixels that begin with a blank or a # may really be more of the header.
   has_spare_byte = @input.get(end) is some(next) and next != 'P'
-  if has_spare_byte and @input[@at..].starts_with("\r\n") { fail Problem.extra_line_feed }
+  if has_spare_byte and (bits[0].is_space() or bits[0] == '#') { fail Problem.spare_bytes }
 
   // No comment may follow, since it could be pixels that the header didn't count.
   @at = @input.skip(end, blanks)

@@ -76,10 +76,7 @@ test "a raw PBM's extra pixels are refused, even if they look like a comment" {
 
 test "a raw PBM isn't shifted by a header that ends with CR LF" {
   last_pixels = each("a", "#", " ", "\n")
-  expect parse("P4\r\n8 1\r\n{last_pixels}") fails BadPicture {
-    number: 1,
-    problem: :extra_line_feed,
-  }
+  expect parse("P4\r\n8 1\r\n{last_pixels}") fails BadPicture { number: 1, problem: :spare_bytes }
 
   // With no byte to spare, the line feed is the first of the pixels.
   expect rows_of("P4 8 1\r\nP4 8 1\r\n") == ["....#.#.", "....#.#."]
@@ -88,7 +85,10 @@ test "a raw PBM isn't shifted by a header that ends with CR LF" {
 // The last row of this diagonal is the same byte as a space.
 test "a raw PBM isn't shifted by any other header that runs past its one blank" {
   header = each("P4\n8 3 \n", "P4\n8 3\n\n", "P4 8 3  ", "P4 8 3# by hand\n\n")
-  expect parse(concat([header, [0x80, 0x40, 0x20]])) fails BadPicture { number: 1, .. }
+  expect parse(concat([header, [0x80, 0x40, 0x20]])) fails BadPicture {
+    number: 1,
+    problem: :spare_bytes,
+  }
 }
 
 // Returns up to `most` of the pieces, joined.
