@@ -194,10 +194,16 @@ fn print_file(options: Options, file: cli.FileOrDash) {
     last picture_file.parse returned parsed and Exhibit.show.calls.size == parsed.size
   }
 
+  // The instant only has to suit a picture that's in the file.
+  claim before checked_instant(_, height) {
+    last picture_file.parse returned parsed and any picture in parsed { picture.height >= height }
+  }
+
   pictures = read_pictures(file)
   var widest: Width = 1, tallest: Height = 1
   for at, picture in pictures {
     invariant every seen in pictures[..at] { seen.width <= widest and seen.height <= tallest }
+    invariant any other in pictures { other.height >= tallest }
 
     widest = max(widest, picture.width)
     tallest = max(tallest, picture.height)
@@ -247,6 +253,14 @@ fn main() -> u8 {
 
   // A refusal exits with 2, before any water falls.
   claim if run failed Refusal { .. } { result == 2 and Firmware.calibrate never called }
+
+  // A request is refused if its file can't be read or printed, or its instant is too early, and for
+  // no other reason.
+  claim (run failed Refusal { .. })
+    == (io.reader_or_stdin failed _
+      or io.Reader.read_all failed _
+      or picture_file.parse failed _
+      or checked_instant failed _)
 
   claim if run failed io.Error { .. } { result == 3 }
   claim if run returned _ { result == 0 }
