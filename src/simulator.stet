@@ -1,5 +1,7 @@
 // A simulated curtain. It keeps its valves' true lags to itself, works out its physics in floats
 // without the firmware's help, and panics if the firmware breaks one of the hardware's rules.
+must only panic explicitly
+
 import random
 import ./rig { Controller, Recovery, Tick, Valve, tick_micros }
 
