@@ -8,16 +8,24 @@ import ./rig { Controller, Recovery, Tick, Valve, tick_micros }
 // A drop as the strobe shows it, with its depth in millimeters.
 pub data Speck { valve: Valve, depth: F64 }
 
-// Times are in microseconds since the power came on, so they carry across restarts of the timer.
-type Drop { valve: Valve, released: Int }
-type Solenoid { lag: Int, last_release: Int? = none }
+// Times are in microseconds since the timer last restarted. A drop from before then is remembered
+// until it lands.
+const timer_end = 0xffff_ffff * tick_micros
+type TimerTime = Int where 0 <= it <= timer_end
+type ReleaseTime = Int where -micros_to_pool < it <= timer_end + rig.max_lag + rig.jitter
+
+// So a valve has recovered by the time that its drop is forgotten.
+claim micros_to_pool >= rig.max_recovery
+
+type Lag = Int where rig.min_lag <= it <= rig.max_lag
+type Drop { valve: Valve, released: ReleaseTime }
+type Solenoid { lag: Lag, last_release: ReleaseTime? = none }
 
 pub type Curtain {
   solenoids: List<Solenoid>,
   pub readonly recovery: Recovery,
   rng: random.Rng,
-  now: Int = 0,
-  timer_start: Int = 0,
+  now: TimerTime = 0,
   drops: List<Drop> = [],
 
   // The drops that were in the air at the latest flash, in the order of their triggers.
@@ -34,7 +42,12 @@ pub fn Curtain.new(valves: Size, recovery: Recovery, seed: u64) -> Curtain {
 }
 
 // This is for judging a calibration. The firmware only has the port, and so can't call it.
-pub fn Curtain.true_lag(self, valve: Valve) -> Int { @solenoids[valve].lag }
+pub fn Curtain.true_lag(self, valve: Valve) -> Int { @solenoid(valve).lag }
+
+fn Curtain.solenoid(self, valve: Valve) -> edit Solenoid {
+  if valve >= @solenoids.size { panic("the curtain has no such valve") }
+  @solenoids[valve]
+}
 
 // Returns the depth in millimeters of a drop that has been falling for this long.
 fn depth_after(micros: Int) -> F64 {
@@ -42,21 +55,25 @@ fn depth_after(micros: Int) -> F64 {
   0.5 * F64(rig.gravity) * seconds * seconds
 }
 
-fn has_landed(falling_micros: Int) -> Bool {
-  falling_micros > 0 and depth_after(falling_micros) >= F64(rig.pool_depth)
-}
+fn micros_to_fall(depth: rig.Depth) -> F64 { 1e6 * (2.0 * F64(depth) / F64(rig.gravity)).sqrt() }
 
-const micros_to_beam = 1e6 * (2.0 * F64(rig.beam_depth) / F64(rig.gravity)).sqrt()
+const micros_to_beam = micros_to_fall(rig.beam_depth)
+const micros_to_pool = micros_to_fall(rig.pool_depth).ceil().to_int() else panic("it's finite")
 
 pub Curtain is Controller {
   fn restart_timer(edit self) {
-    now = @now
-    @timer_start = now
-    @drops.retain(drop => not has_landed(now - drop.released))
+    for drop in replace(edit @drops, []) {
+      // This is none if the drop has landed. A valve's latest drop comes last.
+      released = ReleaseTime.of(drop.released - @now)
+      @solenoid(drop.valve).last_release = released
+      if released is some(time) { @drops.push(Drop { ..drop, released: time }) }
+    }
+
+    @now = 0
   }
 
   fn wait_until(edit self, tick: Tick) {
-    time = @timer_start + Int(tick) * tick_micros
+    time = Int(tick) * tick_micros
     if time < @now { panic("the firmware asked for a tick that has passed") }
     @now = time
   }
@@ -66,7 +83,7 @@ pub Curtain is Controller {
     claim if (old @solenoids)[valve].last_release is some(last) { @now >= last + @recovery }
 
     @wait_until(tick)
-    edit solenoid = @solenoids[valve]
+    edit solenoid = @solenoid(valve)
     if solenoid.last_release is some(last) and @now < last + @recovery {
       panic("a valve was fired before it had recovered")
     }
@@ -81,16 +98,16 @@ pub Curtain is Controller {
     @photo.clear()
     for drop in @drops {
       falling = @now - drop.released
-      if falling >= 0 and not has_landed(falling) {
+      if 0 <= falling < micros_to_pool {
         @photo.push(Speck { valve: drop.valve, depth: depth_after(falling) })
       }
     }
   }
 
   fn beam_capture(edit self, valve: Valve) -> Tick? {
-    released = try @solenoids[valve].last_release
-    crossed = F64(released - @timer_start) + micros_to_beam
-    if crossed < 0.0 or crossed > F64(@now - @timer_start) { return none }
-    u32((crossed / F64(tick_micros)).floor().to_int() else panic("a time is finite"))
+    released = try @solenoid(valve).last_release
+    crossed = F64(released) + micros_to_beam
+    if crossed < 0.0 or crossed > F64(@now) { return none }
+    u32((crossed / F64(tick_micros)).floor().to_int(0, 0xffff_ffff) else panic("it's on the timer"))
   }
 }

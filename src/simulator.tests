@@ -1,7 +1,7 @@
 import sim
 import tasks
 
-fn curtain_with_lag(lag: Int) -> Curtain {
+fn curtain_with_lag(lag: Lag) -> Curtain {
   Curtain { solenoids: [Solenoid { lag }], recovery: 1000, rng: random.new(1) }
 }
 
@@ -48,6 +48,22 @@ test "firing a valve that hasn't recovered is caught, even across a restart of t
   fire_twice(305, restart_between)
   sim.allow_panics(1)
   expect tasks.isolated(() => fire_twice(each(0, 294), restart_between)) fails _
+}
+
+// Fires a valve whose lag is 2 ms twice, restarts the timer, and fires it again at this tick.
+fn fire_across_restart(tick: Tick) {
+  var curtain = Curtain { ..curtain_with_lag(2000), recovery: rig.max_recovery }
+  curtain.fire(0, 0)
+  curtain.fire(0, 60_000)
+  curtain.wait_until(100_000)
+  curtain.restart_timer()
+  curtain.fire(0, tick)
+}
+
+test "a restart remembers a valve's latest drop, though an earlier one has landed" {
+  fire_across_restart(10_205)
+  sim.allow_panics(1)
+  expect tasks.isolated(() => fire_across_restart(10_194)) fails _
 }
 
 test "a tick that has passed is caught" {
