@@ -7,6 +7,13 @@
 - **What is the chosen instant when there are many pictures?** Drops of two pictures can't share the
   air without spoiling both. So each picture gets an empty curtain and a restarted timer, and the
   instant is a time on that timer.
+- **May blanks follow a raw PBM's pixels?** Here they may, so that a file can end with a line feed.
+  But if a header counts too few rows, and all the other bytes look like blanks, rule 6 is broken:
+  those rows are dropped in silence. Refusing every spare byte, as Netpbm's format does, would end
+  that, and refuse some files that print today.
+- **Are eight drops enough to pass a valve?** They measure a good valve well, but about one in
+  eleven with twice the rated jitter passes too, and may then miss its pixel by more than 1 mm. More
+  drops would catch more, at a second each. The simulated valves always meet their rating.
 
 ## Rules that must always hold
 1. At the chosen instant, every drop in the air is within 1 mm of its pixel.
@@ -29,7 +36,8 @@
 - An instant has to be a whole number of ticks, and a recovery time can be at most 500 ms.
 - The curtain has as many valves as the widest picture, and narrower ones use the leftmost valves.
 - A sketch's short lines are filled out with gaps. Any character but `#`, `.` and trailing blanks is
-  refused. In a PBM, black pixels are the drops.
+  refused, even a byte-order mark. A line of blanks counts as empty, and so ends the picture.
+- In a PBM, black pixels are the drops. Only blanks, comments and more PBMs may follow a plain one.
 - Only blanks may follow a raw PBM's pixels, since a comment there could be pixels that its header
   didn't count. If its first byte of pixels looks like a blank or a `#`, as when the header ends
   with CR LF, not even blanks may follow, since the picture could then start in two places.

@@ -29,7 +29,8 @@ P4). `draw` makes its own pictures, and `--help` lists the options.
     waterfall draw --count 1000 --valves 300 --rows 128 > show.txt
 
 The last takes under a second. The exit code is 0 even if pixels were skipped, 1 if calibration
-finds a faulty valve, 2 for a picture or an option that's refused, and 3 if the output was lost.
+finds a faulty valve, 2 for a picture or an option that's refused, and 3 if the output was lost. A
+closed pipe, as after `| head`, ends it quietly with 141.
 
 ## The curtain
 | | |
@@ -51,12 +52,15 @@ numbers, and reaches the curtain only through the `Controller` port in src/rig.s
 src/simulator.stet is on the other side of that port.
 
 ## What's proved
-These hold for every run that doesn't panic. That the program never panics isn't proved.
+These hold for every run that doesn't panic. That the program never panics isn't proved, but the
+simulator's times can't overflow, however long the show.
 
 **From the file to the pictures**
 - Each picture has just the size and the pixels that the file gives it, as a sketch or in either
   kind of PBM. No picture is left out, and a file's contents are only refused if they're malformed
   or don't fit the curtain. src/formats.stet says what a file means.
+- A raw PBM is refused if a longer header would fit it too, and so shift its picture. Blanks after
+  its last row are ignored, even if they were meant as pixels that the header didn't count.
 - Each of those pictures is shown once, in order.
 
 **The firmware**
@@ -79,12 +83,15 @@ and that its valves, its beam and its drops behave as the table says.
 - Each picture's text ends with a list that names every skipped pixel once, and no other.
 - Its snapshot has an `O` at each pixel that was fired, and at no other. That rests on the check of
   the photo below, and doesn't cover `--braille`.
-- That text is written to standard output before the next picture is shown.
+- That text is sent to standard output before the next picture is shown. Output is buffered, so a
+  run that's killed may lose the last of it.
 
 **The command**
 - The firmware gets `--at` and `--recovery` unchanged, and the simulator gets `--recovery` and
   `--seed`. The program uses no clock, and no other source of chance.
 - A picture that doesn't fit, or an instant that's too early, is found before any water falls.
+- Once its options are accepted, a request is refused just when its file can't be read or printed,
+  or its instant is too early for its tallest picture.
 - A refusal exits with 2. A faulty valve exits with 1, and no picture is shown.
 
 ## What's checked on every run
@@ -95,7 +102,9 @@ photo is checked.
 
 ## What's only tested
 - The simulator's physics, and that its valves meet the table.
-- That calibration finds a valve that doesn't meet the table.
+- That calibration names a valve that gives no drop, or whose eight drops are too early, too late
+  or too uneven. A valve with too much jitter can pass by luck, and then only the check above stops
+  a drop that's more than 1 mm off. Calibration doesn't measure the recovery time.
 - Reading the command line, opening the file, and exiting with 3 when output is lost.
 - The pictures that `draw` makes, and how many.
 - The rest of the text: braille snapshots, `--schedule`, the headings, the figures for the lags and
@@ -103,4 +112,5 @@ photo is checked.
 
 Random files in each format are run through the command, and the output is read back and compared
 with their pixels. The scheduler is also compared with a plain version, and on short columns with a
-search for a choice that skips fewer pixels.
+search for a choice that skips fewer pixels. slow/long_show.sh, which is run by hand, shows 215
+million pictures.
