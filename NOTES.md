@@ -1,44 +1,54 @@
 # Notes
 
 ## Open questions about the spec
-- **When has a valve recovered?** The spec leaves the valve model open. Here a valve is busy from
-  its trigger until its drop has left, and then for the recovery time. That's stricter than counting
-  from the trigger, so slow valves skip more pixels than quick ones.
-- **What is the chosen instant when there are many pictures?** Drops of two pictures can't share the
-  air without spoiling both. So each picture gets an empty curtain and a restarted timer, and the
-  instant is a time on that timer.
-- **May blanks follow a raw PBM's pixels?** Here they may, so that a file can end with a line feed.
-  But if a header counts too few rows, and all the other bytes look like blanks, rule 6 is broken:
-  those rows are dropped in silence. Refusing every spare byte, as Netpbm's format does, would end
-  that, and refuse some files that print today.
-- **Are eight drops enough to pass a valve?** They measure a good valve well, but about one in
-  eleven with twice the rated jitter passes too, and may then miss its pixel by more than 1 mm. More
-  drops would catch more, at a second each. The simulated valves always meet their rating.
+None.
 
 ## Rules that must always hold
-1. At the chosen instant, every drop in the air is within 1 mm of its pixel.
+1. At each picture's instant, the only drops in the air are that picture's, each within 1 mm of its
+   pixel. That goes for a show too.
 2. No valve is told to fire before it has recovered: not in a picture, not between two pictures, and
    not during calibration.
 3. No pixel goes missing in silence. Each pixel of the picture gets one drop or is reported as
    skipped, and a blank pixel gets neither.
-4. A pixel is skipped only if its valve may still be recovering from an earlier drop.
+4. A pixel is skipped only if its valve may still be recovering from an earlier drop of the same
+   picture. So a picture skips no pixel in a show that it wouldn't skip alone.
 5. The firmware knows a valve's lag only from the calibration run, and the snapshot shows where the
    simulated drops are, not where they were meant to be.
 6. A picture or an instant that the curtain can't honor is refused with a reason, before any water
    falls. It's never cropped or shifted.
+7. A time that the technician gives is kept exactly, or refused.
 
 ## Other rules
+- A valve is busy from its trigger until its drop has left, and then for the recovery time.
+- Outside a show, each picture gets an empty curtain and a restarted timer.
 - Rows and columns count from 0 at the top left. Pictures and a file's lines count from 1.
 - When two pixels are too close for their valve, the lower one gets the drop. Skips are listed even
   with `--quiet`.
 - The earliest instant that's accepted allows for the tallest picture's bottom row, lit or not, and
-  for the slowest valve in the rating. The refusal says what that instant is.
-- An instant has to be a whole number of ticks, and a recovery time can be at most 500 ms.
+  for the slowest valve in the rating. In a show, only the first picture counts. The refusal says
+  what that instant is.
+- An instant or a gap has to be a whole number of ticks, and a recovery time can be at most 500 ms.
 - The curtain has as many valves as the widest picture, and narrower ones use the leftmost valves.
 - A sketch's short lines are filled out with gaps. Any character but `#`, `.` and trailing blanks is
   refused, even a byte-order mark. A line of blanks counts as empty, and so ends the picture.
 - In a PBM, black pixels are the drops. Only blanks, comments and more PBMs may follow a plain one.
 - Only blanks may follow a raw PBM's pixels, since a comment there could be pixels that its header
-  didn't count. If its first byte of pixels looks like a blank or a `#`, as when the header ends
-  with CR LF, not even blanks may follow, since the picture could then start in two places.
+  didn't count. They're ignored, even if they were meant as pixels. If its first byte of pixels looks
+  like a blank or a `#`, as when the header ends with CR LF, not even blanks may follow, since the
+  picture could then start in two places.
 - The same command and seed always print the same output.
+
+### Shows
+- `--show`, `--every`, `--cues` and `--repeat` each make a show, which is played on one timer and
+  ends with its totals and the time when the curtain is empty, 581 ms after the last instant.
+- The least gap before a picture is the greater of 581 ms and the earliest `--at` that it allows
+  alone, plus however much `--recovery` is above 200 ms, rounded up to a tick. The step from the
+  last picture back to the first is a gap like any other.
+- A repeat plays the same pictures, but its drops have fresh jitter, so its worst errors may differ.
+- An `--every` that's too short is refused with the least that suits every gap, and the refusal says
+  if the show would then outlast the timer. A show of one picture accepts any whole number of ticks.
+- No instant may be later than 42948.67295s. A show that goes past that is refused as outlasting
+  the timer, but an `--at` past it is refused as an option, in the same words as outside a show.
+- A cue file's faults are looked for in this order: a line that `--at` wouldn't accept, the number
+  of times, and then a cue that's too early. Blank lines count in the lines' numbers, and a
+  byte-order mark is ignored. `--cues` doesn't take `-` for standard input.
