@@ -28,6 +28,9 @@ pub type Curtain {
   now: TimerTime = 0,
   drops: List<Drop> = [],
 
+  // The valves that have a `last_release`, so that a restart needn't visit the others.
+  fired_valves: List<Valve> = [],
+
   // The drops that were in the air at the latest flash, in the order of their triggers.
   pub readonly photo: List<Speck> = [],
 }
@@ -62,11 +65,16 @@ const micros_to_pool = micros_to_fall(rig.pool_depth).ceil().to_int() else panic
 
 pub Curtain is Controller {
   fn restart_timer(edit self) {
-    for drop in replace(edit @drops, []) {
-      // This is none if the drop has landed. A valve's latest drop comes last.
-      released = ReleaseTime.of(drop.released - @now)
-      @solenoid(drop.valve).last_release = released
-      if released is some(time) { @drops.push(Drop { ..drop, released: time }) }
+    // A release is too early to be a ReleaseTime just when its drop has landed.
+    @drops = @drops.filter_map(drop => {
+      Drop { ..drop, released: try ReleaseTime.of(drop.released - @now) }
+    })
+
+    for valve in replace(edit @fired_valves, []) {
+      last = @solenoid(valve).last_release else panic("the valve has been fired")
+      released = ReleaseTime.of(last - @now)
+      @solenoid(valve).last_release = released
+      if released is not none { @fired_valves.push(valve) }
     }
 
     @now = 0
@@ -89,16 +97,19 @@ pub Curtain is Controller {
     }
 
     released = @now + solenoid.lag + @rng.between(-rig.jitter, rig.jitter)
-    solenoid.last_release = released
+    if replace(edit solenoid.last_release, released) is none { @fired_valves.push(valve) }
     @drops.push(Drop { valve, released })
   }
 
   fn flash(edit self, tick: Tick) {
     @wait_until(tick)
+
+    // The timer may run for hours, so drops that have landed can't wait for its next restart.
+    @drops.retain(drop => @now - drop.released < micros_to_pool)
     @photo.clear()
     for drop in @drops {
       falling = @now - drop.released
-      if 0 <= falling < micros_to_pool {
+      if falling >= 0 {
         @photo.push(Speck { valve: drop.valve, depth: depth_after(falling) })
       }
     }

@@ -30,6 +30,22 @@ test "a drop is in the air from when it leaves until it reaches the pool" {
   expect curtain.photo.is_empty()
 }
 
+test "a flash forgets the drops that have landed, but not their valves" {
+  var curtain = curtain_with_lag(2000)
+  for second in 1..=3 {
+    curtain.fire(0, u32(second * 100_000))
+    curtain.flash(u32(second * 100_000 + 50_000))
+    expect curtain.drops.size == 1 and curtain.photo.size == 1
+  }
+
+  curtain.flash(400_000)
+  expect curtain.drops.is_empty() and curtain.beam_capture(0) is not none
+
+  // This would be too soon, if the valve's latest drop were still dated by the old timer.
+  curtain.restart_timer()
+  curtain.fire(0, 0)
+}
+
 // A fall of 50 mm takes 100,964 microseconds.
 test "the beam captures a drop once it has crossed, until the timer restarts" {
   var curtain = curtain_with_lag(2000)
