@@ -16,9 +16,29 @@ pub fn earliest_instant(height: Height) -> Int {
   timing.lead_ticks(u8(height - 1), rig.max_lag + timing.lag_error)
 }
 
+// Returns how many ticks a picture's instant has to follow the one before by, on the same timer.
+// That picture must have landed by this one's instant, and its valves must have recovered by this
+// one's first trigger.
+pub fn least_gap(height: Height, recovery: Recovery) -> Int {
+  max(timing.drain_ticks, earliest_instant(height) + timing.overrun_ticks(recovery))
+}
+
+// Returns the earliest instant for a picture that follows this one, or is the first on its timer.
+pub fn earliest_after(previous: Instant?, height: Height, recovery: Recovery) -> Int {
+  if previous is some(instant) {
+    instant + least_gap(height, recovery)
+  } else {
+    earliest_instant(height)
+  }
+}
+
 pub type Firmware {
   pub readonly lags: List<MeasuredLag>,
   pub readonly recovery: Recovery,
+
+  // The latest instant, if the next picture is to share its timer. Otherwise the curtain has
+  // settled.
+  pub readonly previous: Instant? = none,
 
   // For the latest picture's size, which the next one usually shares.
   timetable: Timetable,
@@ -32,7 +52,7 @@ pub fn Firmware.calibrate(valves: Width, recovery: Recovery) -> Firmware {
       and result.lags == measured
   }
 
-  claim if succeeds { result.lags.size == valves }
+  claim if succeeds { result.lags.size == valves and result.previous is none }
   claim fails == (calibration.measure_lags failed _)
 
   // A valve fires once for each start of the timer. The curtain has settled before the next start,
@@ -51,6 +71,11 @@ pub fn Firmware.calibrate(valves: Width, recovery: Recovery) -> Firmware {
   Firmware { timetable: Timetable(lags, recovery, 1), lags, recovery }
 }
 
+// Whether the timer has just restarted, or else the tick isn't before the previous picture's flash.
+spec fn is_on_timer(tick: Int, previous: Instant?) -> Bool {
+  if previous is some(instant) { tick >= instant } else { Controller.restart_timer called }
+}
+
 spec fn is_after_triggers(tick: Int) -> Bool {
   every Controller.fire(_, earlier) returned _ { earlier <= tick }
 }
@@ -63,10 +88,13 @@ spec fn has_recovered(valve: rig.Valve, tick: Int, lags: [MeasuredLag], recovery
     }
 }
 
-// Shows the picture on the leftmost valves, and leaves the curtain settled.
-pub fn Firmware.show(edit self, picture: Bitmap, instant: Instant) -> Schedule {
-  require picture.width <= @lags.size, instant >= earliest_instant(picture.height)
+// Shows the picture on the leftmost valves. If it's the last on its timer, this leaves the curtain
+// settled, and the next picture restarts the timer.
+pub fn Firmware.show(edit self, picture: Bitmap, instant: Instant, is_last: Bool) -> Schedule {
+  require picture.width <= @lags.size
+  require instant >= earliest_after(@previous, picture.height, @recovery)
   claim @lags == old @lags, @recovery == old @recovery
+  claim if is_last { @previous is none } else { @previous == instant }
   claim result.accounts_for(picture)
   claim result.hits_its_pixels(@lags)
   claim result.lets_valves_recover(@lags, @recovery)
@@ -77,19 +105,20 @@ pub fn Firmware.show(edit self, picture: Bitmap, instant: Instant) -> Schedule {
     == result.fired.map(shot => (shot.valve, instant - shot.lead))
   claim Controller.flash.calls.map(call => Int(call.args.tick)) == [instant]
 
-  // The timer restarts first, and the triggers and then the flash follow in order of time.
-  claim before Controller.restart_timer() { Controller.fire never called }
+  // The timer restarts first, unless it's shared with the picture before. The triggers and then the
+  // flash follow in order of time.
+  claim before Controller.restart_timer() { old @previous is none and Controller.fire never called }
   claim before Controller.fire(_, tick) {
-    Controller.restart_timer called and Controller.flash never called and is_after_triggers(tick)
+    is_on_timer(tick, old @previous) and Controller.flash never called and is_after_triggers(tick)
   }
 
   claim before Controller.flash(tick) {
-    Controller.restart_timer called and is_after_triggers(tick)
+    is_on_timer(tick, old @previous) and is_after_triggers(tick)
   }
 
-  // No valve is fired before it has recovered, and the next picture finds the curtain settled.
+  // No valve is fired before it has recovered, and the next timer finds the curtain settled.
   claim before Controller.fire(valve, tick) { has_recovered(valve, tick, old @lags, old @recovery) }
-  claim timing.has_settled()
+  claim if is_last { timing.has_settled() }
 
   if not @timetable.fits(picture) {
     @timetable = Timetable(@lags[..picture.width], @recovery, picture.height)
@@ -105,16 +134,17 @@ pub fn Firmware.show(edit self, picture: Bitmap, instant: Instant) -> Schedule {
     )
   }
 
+  if @previous is none { Controller.restart_timer() }
   play(plan.fired, instant)
+  if is_last { Controller.wait_until(u32(instant + settle_ticks)) }
+  @previous = if is_last { none } else { instant }
   plan
 }
 
 fn play(shots: [Shot], instant: Instant) {
   // No trigger falls before the timer's start.
   proved require every shot in shots { shot.lead <= instant }
-  claim timing.has_settled()
 
-  Controller.restart_timer()
   for at, shot in shots {
     invariant every Controller.fire(valve, tick) returned _ {
       any i in 0..at { shots[i].valve == valve and instant - shots[i].lead == tick }
@@ -124,5 +154,4 @@ fn play(shots: [Shot], instant: Instant) {
   }
 
   Controller.flash(u32(instant))
-  Controller.wait_until(u32(instant + settle_ticks))
 }

@@ -26,9 +26,36 @@ test "one picture after another forms in the air" (seed: u64, recovery: Recovery
     density = random_density(edit rng)
     picture = Bitmap.drawn_by(rng.between(7, 8), height, (_, _) => rng.chance(density))
     instant = max(earliest_instant(height), if rng.chance(0.5) { late } else { 0 })
-    plan = with Controller = edit curtain { firmware.show(picture, instant) }
+    plan = with Controller = edit curtain { firmware.show(picture, instant, is_last: true) }
     expect_faithful(picture, curtain, plan.skipped)
   }
+}
+
+test "pictures that share a timer form in the air, however close" (seed: u64, recovery: Recovery) {
+  var rng = random.new(seed)
+  rating = each(recovery, 0, 200_000, 200_001, rig.max_recovery)
+  var curtain = Curtain(8, rating, seed)
+  var firmware = with Controller = edit curtain { Firmware.calibrate(8, rating) }
+  for at, height in [1, 128, 1, 1, 128, 128, 1 + rng.below(128), 1 + rng.below(128)] {
+    // A top row is the hardest to follow, and a slow valve only fires it if nothing else is lit.
+    density = if rng.chance(0.5) { 0.0 } else { random_density(edit rng) }
+    edge = if at % 2 == 0 { 0 } else { height - 1 }
+    picture =
+      Bitmap.drawn_by(rng.between(7, 8), height, (_, row) => row == edge or rng.chance(density))
+    instant = earliest_after(firmware.previous, height, rating)
+    plan = with Controller = edit curtain { firmware.show(picture, instant, is_last: at % 4 == 3) }
+    expect_faithful(picture, curtain, plan.skipped)
+    expect plan == Timetable(firmware.lags[..picture.width], rating, height).schedule(picture)
+  }
+}
+
+test least_gap {
+  1, 1000      => 58_100
+  128, 1000    => 75_146
+  128, 200_000 => 75_146
+  128, 200_001 => 75_147
+  1, 500_000   => 58_100
+  27, 500_000  => 68_719
 }
 
 fn random_density(edit rng: random.Rng) -> F64 {

@@ -131,7 +131,7 @@ fn Exhibit.show(edit self, picture: Bitmap, instant: Instant, options: Options) 
   claim @firmware.lags == old @firmware.lags, @firmware.recovery == old @firmware.recovery
 
   // allow(slow-guard): checking the instant takes one square root for each picture.
-  plan = with Controller = edit @curtain { @firmware.show(picture, instant) }
+  plan = with Controller = edit @curtain { @firmware.show(picture, instant, is_last: true) }
   worst = snapshot.checked_error(@curtain.photo, plan.fired)
 
   var text = ""

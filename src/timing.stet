@@ -12,6 +12,9 @@ pub const settle_ticks = 100_000
 claim settle_ticks * tick_micros
   > rig.max_lag + jitter + max(rig.max_recovery, fall_micros(rig.pool_depth))
 
+// This long after an instant, the picture's top row is in the pool, and so are all its other drops.
+pub const drain_ticks = 58_100
+
 // Whether each trigger so far was followed by a wait that's long enough for any valve to recover,
 // and for its drop to reach the pool. In microseconds, the slowest drop that calibration accepts
 // leaves after 4,160, and falls for 782,062.
@@ -72,3 +75,7 @@ pub fn busy_ticks(lag: MeasuredLag, recovery: Recovery) -> u32 {
 
   u32((lag + lag_error + jitter + recovery).ceil_div(tick_micros))
 }
+
+// Returns how many ticks after an instant every valve is sure to have recovered. The top row is the
+// last to leave, a little more than 200 ms before the instant.
+pub fn overrun_ticks(recovery: Recovery) -> Int { max(recovery - 200_000, 0).ceil_div(tick_micros) }
