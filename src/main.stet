@@ -6,6 +6,7 @@ import ./bitmap { Bitmap, Height, Width }
 import ./calibration { FaultyValve }
 import ./firmware { Firmware, Instant }
 import ./gallery { Shape }
+import ./pacing { Count, Heights, Lineup }
 import ./picture_file
 import ./report
 import ./rig { Controller, Recovery, tick_micros }
@@ -13,8 +14,8 @@ import ./simulator { Curtain }
 import ./skip_list
 import ./snapshot { Snapshot }
 
-// Only these two drive the valves. Each restarts the timer first, and leaves the curtain settled,
-// so no valve is still recovering when the next one begins.
+// Only these two drive the valves. Neither restarts the timer until the curtain has settled, so no
+// valve is still recovering then.
 claim never uses Controller except [Firmware.calibrate, Firmware.show]
 
 // A lag is only known from the calibration run.
@@ -29,19 +30,24 @@ claim before Curtain.new(_, recovery, seed) {
 
 claim before Firmware.show(firmware, _, instant) {
   any cli.read<Options> returned options {
-    firmware.recovery == options.recovery.micros() and instant * 10 == options.at.micros()
+    firmware.recovery == options.recovery.micros()
+      and (options.is_show() or instant * 10 == options.at.micros())
   }
 }
 
 // No picture is found to be too large or too late once the water is running.
 claim before Exhibit.show(exhibit, picture, instant, _) {
   picture.width <= exhibit.firmware.lags.size
-    and instant >= firmware.earliest_instant(picture.height)
+    and instant >= firmware.earliest_after(
+      exhibit.firmware.previous, picture.height, exhibit.firmware.recovery,
+    )
 }
 
 // Times a simulated water curtain's valves, so that falling drops form a picture for one instant.
 data Options {
-  at: InstantTime = 1s,          // the instant, from the start of each picture's run
+  at: InstantTime = 1s,          // the instant on each picture's timer, or a show's first
+  show: Bool,                    // play the pictures on one timer, as close as the water allows
+  repeat: Count?,                // play the whole series N times, as a show
   recovery: RecoveryTime = 1ms,  // how long a valve needs after its drop has left
   seed: u64 = 1,                 // picks the simulated valves
   schedule: Bool,                // list every trigger
@@ -49,6 +55,8 @@ data Options {
   quiet: Bool,                   // leave out the snapshots
   command: Command,
 }
+
+fn Options.is_show(self) -> Bool { @show or @repeat is not none }
 
 type Command =
   | print(file: cli.FileOrDash)  // print the pictures in a file
@@ -62,8 +70,6 @@ data Drawing {
 }
 
 Drawing is cli.Cli { shape as "--shape", count as "-n --count" }
-
-type Count = Int where it >= 1
 
 Options is cli.Cli {
   at as "--at TIME", recovery as "--recovery TIME", quiet as "-q --quiet", command as "COMMAND"
@@ -86,7 +92,7 @@ fn checked_instant(at: InstantTime, tallest: Height) -> Instant {
     every height in 1..=tallest { result >= firmware.earliest_instant(height) }
   }
 
-  earliest = firmware.earliest_instant(tallest) * tick_micros * 1us
+  earliest = rig.duration(firmware.earliest_instant(tallest))
   if at < earliest {
     fail Refusal { message: "the bottom row can't fall in time: --at must be at least {earliest}" }
   }
@@ -94,8 +100,21 @@ fn checked_instant(at: InstantTime, tallest: Height) -> Instant {
   at.micros() / tick_micros
 }
 
-// The firmware, and the curtain that it's wired to.
-type Exhibit { firmware: Firmware, curtain: Curtain }
+// When the pictures are whole: each at this tick of its own timer, or at these ticks of one timer.
+type Timing = apart(Instant) | show(List<Instant>)
+
+fn checked_timing(options: Options, lineup: Lineup) -> Timing {
+  if not options.is_show() {
+    tallest = lineup.heights.max() else panic("there's a picture")
+    return :apart(checked_instant(options.at, tallest))
+  }
+
+  first = checked_instant(options.at, lineup.height(0))
+  :show(pacing.closest(lineup, first) catch e { fail Refusal { message: "{e}" } })
+}
+
+// The firmware, the curtain that it's wired to, and how many pixels they've fired and skipped.
+type Exhibit { firmware: Firmware, curtain: Curtain, drops: Int = 0, skips: Int = 0 }
   // The curtain holds the firmware to the recovery time that it was given.
   claim @curtain.recovery == @firmware.recovery
 
@@ -110,7 +129,13 @@ fn Exhibit.new(valves: Width, recovery: Recovery, seed: u64) -> Exhibit {
 }
 
 // Shows the picture, and returns its part of the output.
-fn Exhibit.show(edit self, picture: Bitmap, instant: Instant, options: Options) -> Text {
+fn Exhibit.show(
+  edit self,
+  picture: Bitmap,
+  instant: Instant,
+  is_last: Bool,
+  options: Options,
+) -> Text {
   // The photo has passed its check, against the schedule that was played.
   claim last Firmware.show returned plan and snapshot.is_faithful(@curtain.photo, plan.fired)
 
@@ -131,8 +156,10 @@ fn Exhibit.show(edit self, picture: Bitmap, instant: Instant, options: Options) 
   claim @firmware.lags == old @firmware.lags, @firmware.recovery == old @firmware.recovery
 
   // allow(slow-guard): checking the instant takes one square root for each picture.
-  plan = with Controller = edit @curtain { @firmware.show(picture, instant, is_last: true) }
+  plan = with Controller = edit @curtain { @firmware.show(picture, instant, is_last) }
   worst = snapshot.checked_error(@curtain.photo, plan.fired)
+  @drops += plan.fired.size
+  @skips += plan.skipped.size
 
   var text = ""
   if options.schedule {
@@ -157,20 +184,40 @@ spec fn has_written_each_picture() -> Bool {
   after Exhibit.show returned text { Stdout.write(text.bytes) called }
 }
 
-// Shows `count` pictures, none of which is larger than `widest` by `tallest`.
-fn show_all(options: Options, count: Int, widest: Width, tallest: Height, next: fn(Int) -> Bitmap) {
+// Shows a series of `count` pictures, which take turns at the heights, and are at most `widest`.
+fn show_all(
+  options: Options,
+  count: Count,
+  widest: Width,
+  heights: Heights,
+  next: fn(Int) -> Bitmap,
+) {
   // Each picture's text is written before the next picture is shown, and so is the last one's.
   claim before Exhibit.show { has_written_each_picture() }
   claim if succeeds { has_written_each_picture() }
 
-  instant = checked_instant(options.at, tallest)
-  var exhibit = Exhibit(widest, options.recovery.micros(), options.seed)
+  recovery = options.recovery.micros()
+  timing =
+    checked_timing(options, Lineup { heights, count, repeats: options.repeat else 1, recovery })
+  played = if timing is :show(instants) { instants.size } else { count }
+  var exhibit = Exhibit(widest, recovery, options.seed)
   io.with_stdout(add => {
     add(report.calibration(exhibit.firmware.lags))
-    for index in 0..count {
-      picture = next(index)
-      add("\nPicture {index + 1}, {picture.width} by {picture.height}, at {options.at}\n")
-      add(exhibit.show(picture, instant, options))
+    for index in 0..played {
+      (instant, is_last) = match timing {
+        :apart(instant) => (instant, true)
+        :show(instants) => (instants[index], index == played - 1)
+      }
+
+      picture = next(index % count)
+      add(
+        "\nPicture {index + 1}, {picture.width} by {picture.height}, at {rig.duration(instant)}\n"
+      )
+      add(exhibit.show(picture, instant, is_last, options))
+    }
+
+    if timing is :show(instants) {
+      add("\n" + report.totals(played, exhibit.drops, exhibit.skips, instants[played - 1]))
     }
   })
 }
@@ -181,17 +228,19 @@ fn read_pictures(file: cli.FileOrDash) -> List<Bitmap> {
 }
 
 fn print_file(options: Options, file: cli.FileOrDash) {
-  // Each of the file's pictures is shown once, in order.
+  // The file's pictures are shown in order, once for each repeat.
   claim before picture_file.parse(input) {
     last io.Reader.read_all returned contents and contents == input
   }
 
   claim before Exhibit.show(_, picture, _, _) {
-    last picture_file.parse returned parsed and parsed.get(Exhibit.show.calls.size) == picture
+    last picture_file.parse returned parsed
+      and parsed.get(Exhibit.show.calls.size % parsed.size) == picture
   }
 
   claim if succeeds {
-    last picture_file.parse returned parsed and Exhibit.show.calls.size == parsed.size
+    last picture_file.parse returned parsed
+      and Exhibit.show.calls.size == parsed.size * (options.repeat else 1)
   }
 
   // The instant only has to suit a picture that's in the file.
@@ -200,20 +249,13 @@ fn print_file(options: Options, file: cli.FileOrDash) {
   }
 
   pictures = read_pictures(file)
-  var widest: Width = 1, tallest: Height = 1
-  for at, picture in pictures {
-    invariant every seen in pictures[..at] { seen.width <= widest and seen.height <= tallest }
-    invariant any other in pictures { other.height >= tallest }
-
-    widest = max(widest, picture.width)
-    tallest = max(tallest, picture.height)
-  }
-
-  show_all(options, pictures.size, widest, tallest, index => pictures[index])
+  widest = pictures.map(picture => picture.width).max() else panic("there's a picture")
+  heights = pictures.map(picture => picture.height)
+  show_all(options, pictures.size, widest, heights, index => pictures[index])
 }
 
 fn print_drawings(options: Options, drawing: Drawing) {
-  show_all(options, drawing.count, drawing.valves, drawing.rows, frame => {
+  show_all(options, drawing.count, drawing.valves, [drawing.rows], frame => {
     shape = drawing.shape else Shape.all[frame % Shape.all.size]
     gallery.draw(shape, frame, drawing.valves, drawing.rows)
   })
@@ -254,13 +296,14 @@ fn main() -> u8 {
   // A refusal exits with 2, before any water falls.
   claim if run failed Refusal { .. } { result == 2 and Firmware.calibrate never called }
 
-  // A request is refused if its file can't be read or printed, or its instant is too early, and for
+  // A request is refused if its file can't be read or printed, or its times can't be kept, and for
   // no other reason.
   claim (run failed Refusal { .. })
     == (io.reader_or_stdin failed _
       or io.Reader.read_all failed _
       or picture_file.parse failed _
-      or checked_instant failed _)
+      or checked_instant failed _
+      or pacing.closest failed _)
 
   claim if run failed io.Error { .. } { result == 3 }
   claim if run returned _ { result == 0 }

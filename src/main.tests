@@ -139,8 +139,16 @@ test "an exhibit's curtain holds each valve to the recovery time that was given"
 fn show_on_valves(seed: u64) -> Text {
   var exhibit = Exhibit { firmware: Exhibit(8, 0, 1).firmware, curtain: Curtain(8, 0, seed) }
   command = Command.draw(Drawing { shape: none })
-  options = Options { schedule: false, braille: false, quiet: true, command }
-  exhibit.show(Bitmap.drawn_by(8, 128, (_, row) => row == 127), 100_000, options)
+  options = Options {
+    show: false,
+    repeat: none,
+    schedule: false,
+    braille: false,
+    quiet: true,
+    command,
+  }
+
+  exhibit.show(Bitmap.drawn_by(8, 128, (_, row) => row == 127), 100_000, true, options)
 }
 
 test "a picture is stopped if the valves have changed since their calibration" {
@@ -183,6 +191,141 @@ test "each fault in a file is explained" with scenarios {
 
   with_tool(() => {
     expect run_command("print -", input: input) == refusal("picture 1: {reason}")
+  })
+}
+
+test "a show's pictures share a timer, and its totals come last" with scenarios {
+  with_tool(() => {
+    expect run_command("print - --show --schedule", input: "#.#\n.#.\n\n###\n") == CommandResult {
+      stdout: """
+        Calibrated 3 valves, with lags from 2.562 to 3.107 ms.
+
+        Picture 1, 3 by 2, at 1s
+           time ms  valve  row  lag ms
+           785.650      1    1   2.562
+           794.970      0    0   3.107
+           795.350      2    0   2.727
+        v v v
+        O   O
+          O
+        Released 3 drops. Worst error 0.10 mm, of 1 mm allowed.
+        No pixels skipped.
+
+        Picture 2, 3 by 1, at 1.581s
+           time ms  valve  row  lag ms
+          1375.970      0    0   3.107
+          1376.350      2    0   2.727
+          1376.510      1    0   2.562
+        v v v
+        O O O
+        Released 3 drops. Worst error 0.08 mm, of 1 mm allowed.
+        No pixels skipped.
+
+        Show of 2 pictures: 6 drops, 0 pixels skipped. The curtain is empty at 2.162s.
+
+        """,
+    }
+  })
+}
+
+const tall = "#.\n" + ".\n".repeat(125) + "#.\n##\n"
+
+test "a show's first instant need only suit its first picture" with scenarios {
+  with_tool(() => {
+    expect run_command("print - --show --at 205.98ms --schedule -q", input: "##\n\n{tall}\n.#\n")
+      == CommandResult {
+        stdout: """
+          Calibrated 2 valves, with lags from 2.567 to 3.107 ms.
+
+          Picture 1, 2 by 1, at 205.98ms
+             time ms  valve  row  lag ms
+               0.950      0    0   3.107
+               1.490      1    0   2.567
+          Released 2 drops. Worst error 0.09 mm, of 1 mm allowed.
+          No pixels skipped.
+
+          Picture 2, 2 by 128, at 957.44ms
+             time ms  valve  row  lag ms
+             206.930      0  127   3.107
+             207.470      1  127   2.567
+             752.410      0    0   3.107
+          Released 3 drops. Worst error 0.03 mm, of 1 mm allowed.
+          Skipped 1 pixel while valves recovered:
+            row 126: column 0
+
+          Picture 3, 2 by 1, at 1.53844s
+             time ms  valve  row  lag ms
+            1333.950      1    0   2.567
+          Released 1 drop. Worst error 0.03 mm, of 1 mm allowed.
+          No pixels skipped.
+
+          Show of 3 pictures: 6 drops, 1 pixel skipped. The curtain is empty at 2.11944s.
+
+          """,
+      }
+  })
+}
+
+test "a long recovery lengthens a show's gaps" with scenarios {
+  with_tool(() => {
+    expect run_command(
+      "print - --show --recovery 500ms --schedule -q",
+      input: "#\n\n#\n" + ".\n".repeat(25) + "#\n",
+    )
+      == CommandResult {
+        stdout: """
+          Calibrated 1 valve, with lags from 3.102 to 3.102 ms.
+
+          Picture 1, 1 by 1, at 1s
+             time ms  valve  row  lag ms
+             794.970      0    0   3.102
+          Released 1 drop. Worst error 0.02 mm, of 1 mm allowed.
+          No pixels skipped.
+
+          Picture 2, 1 by 27, at 1.68719s
+             time ms  valve  row  lag ms
+            1300.960      0   26   3.102
+          Released 1 drop. Worst error 0.20 mm, of 1 mm allowed.
+          Skipped 1 pixel while valves recovered:
+            row 0: column 0
+
+          Show of 2 pictures: 2 drops, 1 pixel skipped. The curtain is empty at 2.26819s.
+
+          """,
+      }
+  })
+}
+
+test "a show's totals are singular for 1, and have commas" with scenarios {
+  with_tool(() => {
+    expect run_command("print - --repeat 1 -q", input: "#").stdout.ends_with(
+      "\n\nShow of 1 picture: 1 drop, 0 pixels skipped. The curtain is empty at 1.581s.\n"
+    )
+    expect run_command("print - --repeat 1000 -q", input: "##").stdout.lines().last()
+      == "Show of 1,000 pictures: 2,000 drops, 0 pixels skipped. The curtain is empty at 582s."
+  })
+}
+
+test "a repeat draws the same pictures again" with scenarios {
+  with_tool(() => {
+    lines = run_command("draw --count 2 --repeat 2").stdout.lines()
+    expect lines[4..31] == lines[68..95] and lines[36..63] == lines[100..127]
+    expect lines[4..31] != lines[36..63] and lines[98] == "Picture 4, 39 by 27, at 2.743s"
+  })
+}
+
+const outlasts_timer = "the show outlasts the timer, whose last instant is 42948.67295s"
+
+test "a show is refused if it starts too early or outlasts the timer" with scenarios {
+  with_tool(() => {
+    expect run_command("print arrow --show --at 225.25ms")
+      == refusal("the bottom row can't fall in time: --at must be at least 225.26ms")
+    expect run_command("print arrow --repeat 2 --at 42948.09195s").stdout
+      .ends_with("at 42949.25395s.\n")
+    expect run_command("print arrow --repeat 2 --at 42948.09196s") == refusal(outlasts_timer)
+    expect run_command("draw -n 4000000000 --repeat 4000000000 --valves 1 --rows 1")
+      == refusal(outlasts_timer)
+    expect run_command("print arrow --repeat 0").exit_code == 2
   })
 }
 

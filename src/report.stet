@@ -35,6 +35,13 @@ pub fn outcome(plan: Schedule, worst_error: F64) -> Text {
   text + skip_list.text(plan.skipped)
 }
 
+// Sums up a show, whose last picture was whole at this tick.
+pub fn totals(pictures: Int, drops: Int, skips: Int, last_instant: Int) -> Text {
+  counts = "{drops.with_noun("drop", "drops")}, {skips.with_noun("pixel", "pixels")} skipped"
+  empty = rig.duration(last_instant + timing.drain_ticks)
+  "Show of {pictures.with_noun("picture", "pictures")}: {counts}. The curtain is empty at {empty}.\n"
+}
+
 test "skipped pixels are listed by row, with neighbors as ranges" {
   skipped = [(9, 4), (2, 7), (0, 7), (5, 7), (1, 7), (8, 7), (7, 7)].map(((valve, row)) => {
     Shot { lead: 0, valve: u16(valve), row: u8(row) }

@@ -35,6 +35,8 @@ pub type Recovery = Int where 0 <= it <= max_recovery
 
 pub fn row_depth(row: Row) -> Depth { top_row_depth + pixel_size * Int(row) }
 
+pub fn duration(ticks: Int) -> Duration { ticks * tick_micros * 1us }
+
 // The controller's operations, which are the firmware's only way to the curtain. Those that take a
 // tick wait for it, so they have to be called in order of time.
 pub port Controller {
