@@ -47,6 +47,7 @@ claim before Exhibit.show(exhibit, picture, instant, _) {
 data Options {
   at: InstantTime = 1s,          // the instant on each picture's timer, or a show's first
   show: Bool,                    // play the pictures on one timer, as close as the water allows
+  gap: GapTime?,                 // the time from each instant of a show to the next
   repeat: Count?,                // play the whole series N times, as a show
   recovery: RecoveryTime = 1ms,  // how long a valve needs after its drop has left
   seed: u64 = 1,                 // picks the simulated valves
@@ -56,7 +57,7 @@ data Options {
   command: Command,
 }
 
-fn Options.is_show(self) -> Bool { @show or @repeat is not none }
+fn Options.is_show(self) -> Bool { @show or @gap is not none or @repeat is not none }
 
 type Command =
   | print(file: cli.FileOrDash)  // print the pictures in a file
@@ -72,12 +73,20 @@ data Drawing {
 Drawing is cli.Cli { shape as "--shape", count as "-n --count" }
 
 Options is cli.Cli {
-  at as "--at TIME", recovery as "--recovery TIME", quiet as "-q --quiet", command as "COMMAND"
+  at as "--at TIME",
+  gap as "--every TIME",
+  recovery as "--recovery TIME",
+  quiet as "-q --quiet",
+  command as "COMMAND"
 }
 
 type InstantTime = Duration
   where 0 <= it.micros() / tick_micros <= firmware.latest_instant,
     "must be within the timer's range, from 0s to 42948s",
+    it.micros() % tick_micros == 0, "must be a whole number of the timer's 10us ticks"
+
+type GapTime = Duration
+  where it.micros() >= 0, "can't be negative",
     it.micros() % tick_micros == 0, "must be a whole number of the timer's 10us ticks"
 
 type RecoveryTime = Duration where 0 <= it.micros() <= rig.max_recovery, "must be from 0s to 500ms"
@@ -110,7 +119,16 @@ fn checked_timing(options: Options, lineup: Lineup) -> Timing {
   }
 
   first = checked_instant(options.at, lineup.height(0))
-  :show(pacing.closest(lineup, first) catch e { fail Refusal { message: "{e}" } })
+  instants = {
+    match options.gap {
+      some(gap) => pacing.evenly(lineup, first, gap.micros() / tick_micros)
+      none => pacing.closest(lineup, first)
+    }
+  } catch e {
+    fail Refusal { message: "{e}" }
+  }
+
+  :show(instants)
 }
 
 // The firmware, the curtain that it's wired to, and how many pixels they've fired and skipped.
@@ -303,7 +321,8 @@ fn main() -> u8 {
       or io.Reader.read_all failed _
       or picture_file.parse failed _
       or checked_instant failed _
-      or pacing.closest failed _)
+      or pacing.closest failed _
+      or pacing.evenly failed _)
 
   claim if run failed io.Error { .. } { result == 3 }
   claim if run returned _ { result == 0 }

@@ -141,6 +141,7 @@ fn show_on_valves(seed: u64) -> Text {
   command = Command.draw(Drawing { shape: none })
   options = Options {
     show: false,
+    gap: none,
     repeat: none,
     schedule: false,
     braille: false,
@@ -326,6 +327,66 @@ test "a show is refused if it starts too early or outlasts the timer" with scena
     expect run_command("draw -n 4000000000 --repeat 4000000000 --valves 1 --rows 1")
       == refusal(outlasts_timer)
     expect run_command("print arrow --repeat 0").exit_code == 2
+  })
+}
+
+test "--every sets one gap, and --repeat numbers the pictures on" with scenarios {
+  with_tool(() => {
+    expect run_command("print - --every 2s --repeat 2 --at 500ms", input: "#.#\n.#.\n\n###\n")
+      == CommandResult {
+        stdout: """
+          Calibrated 3 valves, with lags from 2.562 to 3.107 ms.
+
+          Picture 1, 3 by 2, at 500ms
+          v v v
+          O   O
+            O
+          Released 3 drops. Worst error 0.10 mm, of 1 mm allowed.
+          No pixels skipped.
+
+          Picture 2, 3 by 1, at 2.5s
+          v v v
+          O O O
+          Released 3 drops. Worst error 0.08 mm, of 1 mm allowed.
+          No pixels skipped.
+
+          Picture 3, 3 by 2, at 4.5s
+          v v v
+          O   O
+            O
+          Released 3 drops. Worst error 0.05 mm, of 1 mm allowed.
+          No pixels skipped.
+
+          Picture 4, 3 by 1, at 6.5s
+          v v v
+          O O O
+          Released 3 drops. Worst error 0.07 mm, of 1 mm allowed.
+          No pixels skipped.
+
+          Show of 4 pictures: 12 drops, 0 pixels skipped. The curtain is empty at 7.081s.
+
+          """,
+      }
+  })
+}
+
+test "an --every that can't be kept is refused" with scenarios {
+  with_tool(() => {
+    too_close = "the pictures are too close: --every must be at least"
+    expect run_command("print - --every 700ms --repeat 2", input: "{tall}\n.#\n")
+      == refusal("{too_close} 751.46ms")
+    expect run_command("draw -n 100000 --every 0s")
+      == refusal("{too_close} 581ms, and then {outlasts_timer}")
+    expect run_command("draw -n 2 --every 12h") == refusal(outlasts_timer)
+    expect run_command("draw -n 2 --every 1000005us").stderr.contains("10us ticks")
+  })
+}
+
+test "a show of one picture takes any --every" with scenarios {
+  with_tool(() => {
+    for gap in ["0s", "1000h"] {
+      expect run_command("draw --every {gap}") == run_command("draw --show")
+    }
   })
 }
 

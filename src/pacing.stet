@@ -4,6 +4,7 @@ import ./firmware { Instant, latest_instant }
 import ./rig { Recovery, tick_micros }
 
 pub type Count = Int where it >= 1
+pub type Gap = Int where it >= 0  // in ticks
 pub type Heights = List<Height> where it.size > 0
 
 // All that the timing depends on. A series of `count` pictures is played `repeats` times, and its
@@ -17,7 +18,8 @@ pub fn Lineup.height(self, index: Size) -> Height { @heights[index % @heights.si
 
 fn Lineup.gap_before(self, index: Size) -> Int { firmware.least_gap(@height(index), @recovery) }
 
-pub type Problem = outlasts_timer
+// Times are in ticks.
+pub type Problem = outlasts_timer | gap_too_short(least: Int, would_outlast: Bool)
 
 const outlasting =
   "the show outlasts the timer, whose last instant is {rig.duration(latest_instant)}"
@@ -26,6 +28,10 @@ pub Problem is Shown {
   fn text(self) -> Text {
     match self {
       :outlasts_timer => outlasting
+      :gap_too_short(least, would_outlast) => {
+        advice = "the pictures are too close: --every must be at least {rig.duration(least)}"
+        if would_outlast { "{advice}, and then {outlasting}" } else { advice }
+      }
     }
   }
 }
@@ -40,4 +46,32 @@ pub fn closest(lineup: Lineup, first: Instant) -> List<Instant> {
   }
 
   instants
+}
+
+// Puts each picture the same time after the one before.
+pub fn evenly(lineup: Lineup, first: Instant, gap: Gap) -> List<Instant> {
+  least = least_even_gap(lineup)
+  if gap < least {
+    fail Problem.gap_too_short(least, outlasts_timer(lineup, first, least))
+  }
+
+  if outlasts_timer(lineup, first, gap) { fail Problem.outlasts_timer }
+  List.filled_by<Instant>(Int(lineup.size()), index => first + index * gap)
+}
+
+// Returns 0 for one picture, which has no gaps.
+fn least_even_gap(lineup: Lineup) -> Gap {
+  var least = 0
+
+  // The gaps repeat once the first height has come round again.
+  for index in 1..Int(min(lineup.size(), lineup.heights.size + 1)) {
+    least = max(least, lineup.gap_before(index))
+  }
+
+  least
+}
+
+// This divides, since the show's length may not even fit in 128 bits.
+fn outlasts_timer(lineup: Lineup, first: Instant, gap: Gap) -> Bool {
+  gap > 0 and lineup.size() - 1 > (latest_instant - first) / gap
 }

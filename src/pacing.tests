@@ -14,3 +14,30 @@ test "a show may end on the timer's last instant, and no later" {
   huge = Lineup { ..lineup_of([1], repeats: Int.max_value()), count: Int.max_value() }
   expect closest(huge, 100_000) fails :outlasts_timer
 }
+
+test "an even gap has to suit the first picture only if that's played again" {
+  expect evenly(lineup_of([128, 1]), 100_000, 58_100) == [100_000, 158_100]
+  expect evenly(lineup_of([128, 1]), 100_000, 58_099) fails :gap_too_short(58_100, false)
+  expect evenly(lineup_of([128, 1], repeats: 2), 100_000, 75_145) fails :gap_too_short(
+    75_146,
+    false,
+  )
+  expect evenly(lineup_of([1, 100, 128, 1]), 100_000, 0) fails :gap_too_short(75_146, false)
+  expect evenly(Lineup { ..lineup_of([128]), count: 2 }, 100_000, 0) fails :gap_too_short(
+    75_146,
+    false,
+  )
+}
+
+test "one picture has no gaps" {
+  expect evenly(lineup_of([128]), latest_instant, each(0, Int.max_value())) == [latest_instant]
+}
+
+test "even gaps may end on the timer's last instant, and no later" {
+  expect evenly(lineup_of([1, 1, 1]), latest_instant - 200_000, 100_000).last() == latest_instant
+  expect evenly(lineup_of([1, 1, 1]), latest_instant - 199_999, 100_000) fails :outlasts_timer
+
+  huge = Lineup { ..lineup_of([1], repeats: Int.max_value()), count: Int.max_value() }
+  expect evenly(huge, 100_000, each(58_100, Int.max_value())) fails :outlasts_timer
+  expect evenly(huge, 100_000, 0) fails :gap_too_short(58_100, true)
+}
