@@ -4,9 +4,10 @@ import io
 import system
 import ./bitmap { Bitmap, Height, Width }
 import ./calibration { FaultyValve }
+import ./cue_file
 import ./firmware { Firmware, Instant }
 import ./gallery { Shape }
-import ./pacing { Count, Heights, Lineup }
+import ./pacing { Count, Heights, Lineup, WholeTicks }
 import ./picture_file
 import ./report
 import ./rig { Controller, Recovery, tick_micros }
@@ -31,7 +32,7 @@ claim before Curtain.new(_, recovery, seed) {
 claim before Firmware.show(firmware, _, instant) {
   any cli.read<Options> returned options {
     firmware.recovery == options.recovery.micros()
-      and (options.is_show() or instant * 10 == options.at.micros())
+      and (options.is_show() or instant * 10 == (options.at else 1s).micros())
   }
 }
 
@@ -45,19 +46,26 @@ claim before Exhibit.show(exhibit, picture, instant, _) {
 
 // Times a simulated water curtain's valves, so that falling drops form a picture for one instant.
 data Options {
-  at: InstantTime = 1s,          // the instant on each picture's timer, or a show's first
-  show: Bool,                    // play the pictures on one timer, as close as the water allows
-  gap: GapTime?,                 // the time from each instant of a show to the next
-  repeat: Count?,                // play the whole series N times, as a show
+  at: InstantTime?,  // the instant on each picture's timer, or a show's first (1s by default)
+  show: Bool,  // play the pictures on one timer, as close as the water allows
+  gap: WholeTicks?,  // the time from each instant of a show to the next
+  cues: cli.File?,  // a show's instants, with a line for each picture
+  repeat: Count?,  // play the whole series N times, as a show
   recovery: RecoveryTime = 1ms,  // how long a valve needs after its drop has left
-  seed: u64 = 1,                 // picks the simulated valves
-  schedule: Bool,                // list every trigger
-  braille: Bool,                 // draw the snapshots small, with a braille dot for each drop
-  quiet: Bool,                   // leave out the snapshots
+  seed: u64 = 1,  // picks the simulated valves
+  schedule: Bool,  // list every trigger
+  braille: Bool,  // draw the snapshots small, with a braille dot for each drop
+  quiet: Bool,  // leave out the snapshots
   command: Command,
 }
+  where cues is none or (at is none and gap is none),
+    "--cues gives every instant, so it can't go with --at or --every"
 
-fn Options.is_show(self) -> Bool { @show or @gap is not none or @repeat is not none }
+fn Options.first_instant(self) -> InstantTime { @at else 1s }
+
+fn Options.is_show(self) -> Bool {
+  @show or @gap is not none or @cues is not none or @repeat is not none
+}
 
 type Command =
   | print(file: cli.FileOrDash)  // print the pictures in a file
@@ -83,10 +91,6 @@ Options is cli.Cli {
 type InstantTime = Duration
   where 0 <= it.micros() / tick_micros <= firmware.latest_instant,
     "must be within the timer's range, from 0s to 42948s",
-    it.micros() % tick_micros == 0, "must be a whole number of the timer's 10us ticks"
-
-type GapTime = Duration
-  where it.micros() >= 0, "can't be negative",
     it.micros() % tick_micros == 0, "must be a whole number of the timer's 10us ticks"
 
 type RecoveryTime = Duration where 0 <= it.micros() <= rig.max_recovery, "must be from 0s to 500ms"
@@ -115,20 +119,26 @@ type Timing = apart(Instant) | show(List<Instant>)
 fn checked_timing(options: Options, lineup: Lineup) -> Timing {
   if not options.is_show() {
     tallest = lineup.heights.max() else panic("there's a picture")
-    return :apart(checked_instant(options.at, tallest))
+    return :apart(checked_instant(options.first_instant(), tallest))
   }
 
-  first = checked_instant(options.at, lineup.height(0))
-  instants = {
-    match options.gap {
-      some(gap) => pacing.evenly(lineup, first, gap.micros() / tick_micros)
-      none => pacing.closest(lineup, first)
-    }
-  } catch e {
+  :show(instants_of_show(options, lineup) catch pacing.Problem(e) {
     fail Refusal { message: "{e}" }
+  })
+}
+
+fn instants_of_show(options: Options, lineup: Lineup) -> List<Instant> {
+  if options.cues is some(file) {
+    cues = cue_file.parse(io.read(file.path())) catch e { fail Refusal { message: "--cues: {e}" } }
+    pacing.check_cues(lineup, cues)
+    return cues
   }
 
-  :show(instants)
+  first = checked_instant(options.first_instant(), lineup.height(0))
+  match options.gap {
+    some(gap) => pacing.evenly(lineup, first, gap.micros() / tick_micros)
+    none => pacing.closest(lineup, first)
+  }
 }
 
 // The firmware, the curtain that it's wired to, and how many pixels they've fired and skipped.
@@ -314,7 +324,7 @@ fn main() -> u8 {
   // A refusal exits with 2, before any water falls.
   claim if run failed Refusal { .. } { result == 2 and Firmware.calibrate never called }
 
-  // A request is refused if its file can't be read or printed, or its times can't be kept, and for
+  // A request is refused if its files can't be read or printed, or its times can't be kept, and for
   // no other reason.
   claim (run failed Refusal { .. })
     == (io.reader_or_stdin failed _
@@ -322,7 +332,10 @@ fn main() -> u8 {
       or picture_file.parse failed _
       or checked_instant failed _
       or pacing.closest failed _
-      or pacing.evenly failed _)
+      or pacing.evenly failed _
+      or io.read failed _
+      or cue_file.parse failed _
+      or pacing.check_cues failed _)
 
   claim if run failed io.Error { .. } { result == 3 }
   claim if run returned _ { result == 0 }

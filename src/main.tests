@@ -140,8 +140,10 @@ fn show_on_valves(seed: u64) -> Text {
   var exhibit = Exhibit { firmware: Exhibit(8, 0, 1).firmware, curtain: Curtain(8, 0, seed) }
   command = Command.draw(Drawing { shape: none })
   options = Options {
+    at: none,
     show: false,
     gap: none,
+    cues: none,
     repeat: none,
     schedule: false,
     braille: false,
@@ -386,6 +388,69 @@ test "a show of one picture takes any --every" with scenarios {
   with_tool(() => {
     for gap in ["0s", "1000h"] {
       expect run_command("draw --every {gap}") == run_command("draw --show")
+    }
+  })
+}
+
+test "--cues gives every instant" with scenarios {
+  with_tool(() => {
+    scenarios.write_file("music.txt", "300ms\r\n\r\n  881ms \r\n1m30s\r\n")
+    expect run_command("print - --cues music.txt -q", input: "#.#\n.#.\n\n###\n\n#\n")
+      == CommandResult {
+        stdout: """
+          Calibrated 3 valves, with lags from 2.562 to 3.107 ms.
+
+          Picture 1, 3 by 2, at 300ms
+          Released 3 drops. Worst error 0.10 mm, of 1 mm allowed.
+          No pixels skipped.
+
+          Picture 2, 3 by 1, at 881ms
+          Released 3 drops. Worst error 0.08 mm, of 1 mm allowed.
+          No pixels skipped.
+
+          Picture 3, 1 by 1, at 90s
+          Released 1 drop. Worst error 0.01 mm, of 1 mm allowed.
+          No pixels skipped.
+
+          Show of 3 pictures: 7 drops, 0 pixels skipped. The curtain is empty at 90.581s.
+
+          """,
+      }
+  })
+}
+
+test "each fault in a show's cues is explained" with scenarios {
+  miscount = "--cues needs a time for each picture: it has"
+  (cues, reason) = each(
+    ("1s\n2s\n2.58099s\n", "the cue for picture 3 is too early: it must be at least 2.581s"),
+    ("215ms\n2s\n1s\n", "the cue for picture 1 is too early: it must be at least 215.84ms"),
+    ("", "{miscount} 0, and the show has 3"),
+    ("1s\n2s\n3s\n4s\n", "{miscount} 4, and the show has 3"),
+    (
+      "1s\n\n2\n3s",
+      "--cues: line 3: expected a time such as 250ms or 1m30s, in whole ticks of 10us",
+    ),
+    ("1s\n2s\n12h", "--cues: line 3: {outlasts_timer}"),
+  )
+
+  with_tool(() => {
+    scenarios.write_file("music.txt", cues)
+    expect run_command("print - --cues music.txt", input: "#.#\n.#.\n\n###\n\n#\n")
+      == refusal(reason)
+  })
+}
+
+test "--cues counts the repeats, needs its file, and goes with no other time" with scenarios {
+  with_tool(() => {
+    scenarios.write_file("cues", "1s\n5s\n")
+    expect run_command("draw --cues cues --repeat 2") == run_command("draw --every 4s --repeat 2")
+    expect run_command("draw --cues cues -n 4000000000 --repeat 4000000000") == refusal(
+      "--cues needs a time for each picture: it has 2, and the show has 16000000000000000000"
+    )
+    expect run_command("draw --cues x") == refusal("--cues: \"x\": no such file or folder")
+    for option in ["--at 1s", "--every 4s"] {
+      expect run_command("draw -n 2 --cues cues {option}")
+        == refusal("--cues gives every instant, so it can't go with --at or --every (see --help)")
     }
   })
 }

@@ -7,6 +7,10 @@ pub type Count = Int where it >= 1
 pub type Gap = Int where it >= 0  // in ticks
 pub type Heights = List<Height> where it.size > 0
 
+pub type WholeTicks = Duration
+  where it.micros() >= 0, "can't be negative",
+    it.micros() % tick_micros == 0, "must be a whole number of the timer's 10us ticks"
+
 // All that the timing depends on. A series of `count` pictures is played `repeats` times, and its
 // pictures take turns at the heights, so a long series of one height needs no long list.
 pub data Lineup { heights: Heights, count: Count, repeats: Count, recovery: Recovery }
@@ -18,10 +22,14 @@ pub fn Lineup.height(self, index: Size) -> Height { @heights[index % @heights.si
 
 fn Lineup.gap_before(self, index: Size) -> Int { firmware.least_gap(@height(index), @recovery) }
 
-// Times are in ticks.
-pub type Problem = outlasts_timer | gap_too_short(least: Int, would_outlast: Bool)
+// Times are in ticks, and pictures are counted from 1.
+pub type Problem =
+  | outlasts_timer
+  | gap_too_short(least: Int, would_outlast: Bool)
+  | wrong_cue_count(cues: Int, pictures: i128)
+  | early_cue(picture: Int, earliest: Int)
 
-const outlasting =
+pub const outlasting =
   "the show outlasts the timer, whose last instant is {rig.duration(latest_instant)}"
 
 pub Problem is Shown {
@@ -32,6 +40,10 @@ pub Problem is Shown {
         advice = "the pictures are too close: --every must be at least {rig.duration(least)}"
         if would_outlast { "{advice}, and then {outlasting}" } else { advice }
       }
+      :wrong_cue_count(cues, pictures) =>
+        "--cues needs a time for each picture: it has {cues}, and the show has {pictures}"
+      :early_cue(picture, earliest) =>
+        "the cue for picture {picture} is too early: it must be at least {rig.duration(earliest)}"
     }
   }
 }
@@ -74,4 +86,13 @@ fn least_even_gap(lineup: Lineup) -> Gap {
 // This divides, since the show's length may not even fit in 128 bits.
 fn outlasts_timer(lineup: Lineup, first: Instant, gap: Gap) -> Bool {
   gap > 0 and lineup.size() - 1 > (latest_instant - first) / gap
+}
+
+// Fails unless there's one cue for each picture, and none is too early.
+pub fn check_cues(lineup: Lineup, cues: [Instant]) {
+  if cues.size != lineup.size() { fail Problem.wrong_cue_count(cues.size, lineup.size()) }
+  for index, cue in cues {
+    earliest = firmware.earliest_after(cues.get(index - 1), lineup.height(index), lineup.recovery)
+    if cue < earliest { fail Problem.early_cue(index + 1, earliest) }
+  }
 }

@@ -41,3 +41,12 @@ test "even gaps may end on the timer's last instant, and no later" {
   expect evenly(huge, 100_000, each(58_100, Int.max_value())) fails :outlasts_timer
   expect evenly(huge, 100_000, 0) fails :gap_too_short(58_100, true)
 }
+
+test "each cue has to suit its own picture, and the first that doesn't is named" {
+  lineup = lineup_of([1, 128], repeats: 2)
+  check_cues(lineup, [20_598, 95_744, 153_844, 228_990])
+  expect check_cues(lineup, [20_597, 95_744, 153_844, 0]) fails :early_cue(1, 20_598)
+  expect check_cues(lineup, [20_598, 95_743, 153_844, 0]) fails :early_cue(2, 95_744)
+  expect check_cues(lineup, [20_598, 95_744, 95_744, 0]) fails :early_cue(3, 153_844)
+  expect check_cues(lineup, [20_598, 95_744, 153_844, 0]) fails :early_cue(4, 228_990)
+}
