@@ -541,15 +541,21 @@ fn listed_skips(lines: [Str]) -> List<Pixel> {
   skips
 }
 
-// Returns the pixels that the triggers are for, and expects each to be on time for a 1 s instant.
-fn checked_triggers(lines: [Str], recovery: Int) -> List<Pixel> {
-  var pixels = List<Pixel>(), ready = Map<Int, Int>(), previous = 0
+// Returns the pixels that the triggers are for, and expects each to be on time for the instant.
+// `ready` has the time when each valve has recovered. Times are in microseconds.
+fn checked_triggers(
+  lines: [Str],
+  instant: Int,
+  recovery: Int,
+  edit ready: Map<Int, Int>,
+) -> List<Pixel> {
+  var pixels = List<Pixel>(), previous = 0
   for line in lines {
     [time, valve, row, lag] = line.words().map(word => number(word.replace(".", ""))) else {
       panic("a trigger has four numbers")
     }
 
-    seconds = F64(1_000_000 - time - lag) / 1e6
+    seconds = F64(instant - time - lag) / 1e6
     expect (4905.0 * seconds * seconds - F64(200 + 20 * row)).abs() < 0.1
     expect time >= previous and time >= (ready.get(valve) else 0)
     ready[valve] = time + lag + 105 + recovery
@@ -568,7 +574,9 @@ fn expect_accounted_for(sample: Sample, lines: [Str], recovery: Int, is_braille:
   skips = listed_skips(lines[summary + 2..])
 
   expect (drops + skips).sorted() == sample.lit.keys().sorted()
-  expect checked_triggers(lines[2..nozzles], recovery).sorted() == drops.sorted()
+  var ready = Map<Int, Int>()
+  expect checked_triggers(lines[2..nozzles], 1_000_000, recovery, edit ready).sorted()
+    == drops.sorted()
   expect number(lines[summary].words().list()[1]) == drops.size
   expect lines[summary + 1].starts_with(if skips.is_empty() { "No pixels" } else { "Skipped" })
 }
@@ -593,5 +601,102 @@ test "each pixel of a file is drawn or listed, just once" (
       expect lines[0] == "{i + 1}, {sample.width} by {sample.height}, at 1s"
       expect_accounted_for(sample, lines, recovery, is_braille)
     }
+  })
+}
+
+// The earliest --at that a picture allows alone, in microseconds. The slowest valve that can pass
+// its calibration has a lag of 4,055.
+fn earliest_alone(sample: Sample) -> Int {
+  fall = (1e6 * (F64(180 + 20 * sample.height) / 4905.0).sqrt()).floor().to_int()
+    else panic("it's finite")
+  (fall + 4_055 + 5) / 10 * 10
+}
+
+fn gap_before(sample: Sample, recovery: Int) -> Int {
+  max(581_000, earliest_alone(sample) + max(recovery - 200_000, 0)).round_up(10)
+}
+
+type Pace = closest | even | cued
+
+// Returns a show's instants, which are mostly as early as they can be, and the options for them.
+fn random_timing(
+  edit rng: random.Rng,
+  pace: Pace,
+  played: [Sample],
+  recovery: Int,
+) -> (List<Int>, Text) {
+  gaps = played[1..].map(sample => gap_before(sample, recovery))
+  even_gap = (gaps.max() else 0) + 10 * rng.below(2)
+  var instants: List<Int> = [earliest_alone(played[0]) + 10 * rng.below(2)]
+  for at, least in gaps {
+    instants.push(
+      instants[at] + match pace {
+        :closest => least
+        :even => even_gap
+        :cued => least + if rng.chance(0.3) { 10 * rng.below(100_000_000) } else { 0 }
+      }
+    )
+  }
+
+  options = match pace {
+    :closest => "--at {instants[0]}us"
+    :even => "--at {instants[0]}us --every {even_gap}us"
+    :cued => "--cues cues"
+  }
+
+  (instants, options)
+}
+
+// A trigger's line is the only kind that starts with a number, which is its time.
+fn is_trigger(line: Str) -> Bool { line.trim().get(0) is some(first) and first.is_digit() }
+
+fn without_times(lines: [Str]) -> List<Text> {
+  lines.map(
+    line => copy if is_trigger(line) {
+      line.trim().cut(' ').1 else ""
+    } else {
+      line.cut_text(", at ").0
+    }
+  )
+}
+
+test "a show keeps its times, and otherwise prints what its pictures do apart" (
+  seed: u64,
+  pace: Pace,
+) with scenarios {
+  var rng = random.new(seed)
+  samples = List.filled_by(rng.between(1, 3), _ => random_sample(edit rng))
+  repeats = rng.between(1, 2)
+  played = List.filled_by(samples.size * repeats, at => samples[at % samples.size])
+  recovery = rng.below(if rng.chance(0.5) { 500_001 } else { 5_000 })
+  (instants, options) = random_timing(edit rng, pace, played, recovery)
+  flags = "--schedule --seed {seed} --recovery {recovery}us"
+  with_tool(() => {
+    scenarios.write_file("series", samples.flat_map(sample => sample.written(:sketch)))
+    scenarios.write_file("played", played.flat_map(sample => sample.written(:sketch)))
+    scenarios.write_file("cues", instants.map(instant => "{instant}us\n").join(""))
+    ran = run_command("print series {flags} {options} --repeat {repeats}")
+    (pictures, totals) = ran.stdout.cut_text("\nShow of ")
+    expect ran.exit_code == 0
+    expect without_times(pictures.lines())
+      == without_times(run_command("print played {flags}").stdout.lines())
+
+    var ready = Map<Int, Int>(), drops = 0
+    for at, part in pictures.split_text("\nPicture ").list()[1..] {
+      lines = part.lines()
+      expect lines[0].ends_with(", at {instants[at] * 1us}")
+      drops += checked_triggers(
+        lines[1..].filter(line => is_trigger(line)),
+        instants[at],
+        recovery,
+        edit ready,
+      ).size
+    }
+
+    skips = played.sum(sample => sample.lit.size) - drops
+    empty = (instants[played.size - 1] + 581_000) * 1us
+    expect totals
+      == "{played.size.with_noun("picture")}: {drops.with_noun("drop")}, "
+        + "{skips.with_noun("pixel")} skipped. The curtain is empty at {empty}.\n"
   })
 }

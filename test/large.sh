@@ -11,6 +11,7 @@ check() {
     /^Released / { gsub(/,/, "", $2); released += $2; if ($6 > 1) inaccurate++ }
     /^Skipped / { gsub(/,/, "", $2); skipped += $2 }
     /^  row / { for (i = 4; i <= NF; i++) listed += split($i, ends, "-") == 2 ? ends[2] - ends[1] + 1 : 1 }
+    /^Show of / { gsub(/,/, ""); if ($3 != seen || $5 != released || $7 != skipped) inaccurate++ }
     END {
       print seen " pictures: " drawn " of " released " drops drawn, " listed " of " skipped " skips listed"
       exit !(seen == pictures && drawn > 0 && drawn == released && listed == skipped && !inaccurate \
@@ -35,3 +36,14 @@ check 1000 $((1000 * 300 * 128))
 solid 65535 128 > widest
 timeout 20 "$PROGRAM" print widest > out
 check 1 $((65535 * 128))
+
+timeout 20 "$PROGRAM" print one --repeat 1000 > out
+check 1000 $((1000 * 300 * 128))
+tail -1 out | grep -q '^Show of 1,000 pictures: .* at 752.28954s.$'
+
+# The longest show, in which one wide picture mustn't slow down all the narrow ones.
+{ solid 65535 1; awk 'BEGIN { for (i = 1; i < 73922; i++) print "P1 1 1 1" }'; } > longest
+awk 'BEGIN { for (i = 0; i < 73922; i++) print 206 + 581 * i "ms" }' > cues
+timeout 20 "$PROGRAM" print longest --cues cues > out
+check 73922 $((65535 + 73921))
+tail -1 out | grep -q '^Show of 73,922 pictures: .* at 42948.888s.$'
