@@ -20,6 +20,9 @@ pub fn earliest_instant(height: Height) -> Int {
 // That picture must have landed by this one's instant, and its valves must have recovered by this
 // one's first trigger.
 pub fn least_gap(height: Height, recovery: Recovery) -> Int {
+  spec needed = max(581_000, earliest_instant(height) * 10 + max(recovery - 200_000, 0))
+  claim (result - 1) * 10 < needed <= result * 10
+
   max(timing.drain_ticks, earliest_instant(height) + timing.overrun_ticks(recovery))
 }
 

@@ -117,6 +117,13 @@ fn checked_instant(at: InstantTime, tallest: Height) -> Instant {
 type Timing = apart(Instant) | show(List<Instant>)
 
 fn checked_timing(options: Options, lineup: Lineup) -> Timing {
+  claim if succeeds { (result is :show(_)) == options.is_show() }
+  claim if succeeds and result is :apart(instant) {
+    every height in lineup.heights { instant >= firmware.earliest_instant(height) }
+  }
+
+  claim if succeeds and result is :show(instants) { lineup.allows(instants) }
+
   if not options.is_show() {
     tallest = lineup.heights.max() else panic("there's a picture")
     return :apart(checked_instant(options.first_instant(), tallest))
@@ -128,6 +135,8 @@ fn checked_timing(options: Options, lineup: Lineup) -> Timing {
 }
 
 fn instants_of_show(options: Options, lineup: Lineup) -> List<Instant> {
+  claim if succeeds { lineup.allows(result) }
+
   if options.cues is some(file) {
     cues = cue_file.parse(io.read(file.path())) catch e { fail Refusal { message: "--cues: {e}" } }
     pacing.check_cues(lineup, cues)
@@ -148,7 +157,9 @@ type Exhibit { firmware: Firmware, curtain: Curtain, drops: Int = 0, skips: Int 
 
 fn Exhibit.new(valves: Width, recovery: Recovery, seed: u64) -> Exhibit {
   claim if succeeds {
-    result.firmware.lags.size == valves and result.firmware.recovery == recovery
+    result.firmware.lags.size == valves
+      and result.firmware.recovery == recovery
+      and result.firmware.previous is none
   }
 
   var curtain = Curtain(valves, recovery, seed)
@@ -182,6 +193,7 @@ fn Exhibit.show(
   }
 
   claim @firmware.lags == old @firmware.lags, @firmware.recovery == old @firmware.recovery
+  claim if is_last { @firmware.previous is none } else { @firmware.previous == instant }
 
   // allow(slow-guard): checking the instant takes one square root for each picture.
   plan = with Controller = edit @curtain { @firmware.show(picture, instant, is_last) }
@@ -223,31 +235,51 @@ fn show_all(
   // Each picture's text is written before the next picture is shown, and so is the last one's.
   claim before Exhibit.show { has_written_each_picture() }
   claim if succeeds { has_written_each_picture() }
+  claim if succeeds { Exhibit.show.calls.size == count * (options.repeat else 1) }
 
   recovery = options.recovery.micros()
   timing =
     checked_timing(options, Lineup { heights, count, repeats: options.repeat else 1, recovery })
-  played = if timing is :show(instants) { instants.size } else { count }
   var exhibit = Exhibit(widest, recovery, options.seed)
   io.with_stdout(add => {
     add(report.calibration(exhibit.firmware.lags))
-    for index in 0..played {
-      (instant, is_last) = match timing {
-        :apart(instant) => (instant, true)
-        :show(instants) => (instants[index], index == played - 1)
-      }
-
-      picture = next(index % count)
-      add(
-        "\nPicture {index + 1}, {picture.width} by {picture.height}, at {rig.duration(instant)}\n"
-      )
-      add(exhibit.show(picture, instant, is_last, options))
-    }
-
+    exhibit.show_each(timing, count, options, next, add)
     if timing is :show(instants) {
-      add("\n" + report.totals(played, exhibit.drops, exhibit.skips, instants[played - 1]))
+      last = instants[instants.size - 1]
+      add("\n" + report.totals(instants.size, exhibit.drops, exhibit.skips, last))
     }
   })
+}
+
+// Shows each picture under its heading. A show goes round the series until it has had each instant.
+fn Exhibit.show_each(
+  edit self,
+  timing: Timing,
+  count: Count,
+  options: Options,
+  next: fn(Int) -> Bitmap,
+  add: fn([u8]) fails io.Error,
+) {
+  require @firmware.previous is none
+
+  played = if timing is :show(instants) { instants.size } else { count }
+  for index in 0..played {
+    invariant Exhibit.show.calls.size == index
+    invariant if timing is :show(instants) and 0 < index < played {
+      @firmware.previous == instants[index - 1]
+    } else {
+      @firmware.previous is none
+    }
+
+    (instant, is_last) = match timing {
+      :apart(instant) => (instant, true)
+      :show(instants) => (instants[index], index == played - 1)
+    }
+
+    picture = next(index % count)
+    add("\nPicture {index + 1}, {picture.width} by {picture.height}, at {rig.duration(instant)}\n")
+    add(@show(picture, instant, is_last, options))
+  }
 }
 
 fn read_pictures(file: cli.FileOrDash) -> List<Bitmap> {

@@ -22,6 +22,21 @@ pub fn Lineup.height(self, index: Size) -> Height { @heights[index % @heights.si
 
 fn Lineup.gap_before(self, index: Size) -> Int { firmware.least_gap(@height(index), @recovery) }
 
+// Whether there's an instant for each picture played, and none is too early for its picture.
+pub spec fn Lineup.allows(self, instants: [Instant]) -> Bool {
+  instants.size == @count * @repeats
+    and every index, instant in instants { instant >= @earliest(instants, index) }
+}
+
+pub spec fn Lineup.earliest(self, instants: [Instant], index: Size) -> Int {
+  firmware.earliest_after(instants.get(index - 1), @height(index), @recovery)
+}
+
+// The instant of the picture at this index, if each comes after its least gap.
+spec fn Lineup.closest_instant(self, first: Int, index: Int) -> Int {
+  if 0 < index <= 1 << 56 { @closest_instant(first, index - 1) + @gap_before(index) } else { first }
+}
+
 // Times are in ticks, and pictures are counted from 1.
 pub type Problem =
   | outlasts_timer
@@ -51,9 +66,29 @@ pub Problem is Shown {
 // Puts each picture after its least gap. The timer runs out within 74,000 pictures, so this ends
 // quickly however many there are.
 pub fn closest(lineup: Lineup, first: Instant) -> List<Instant> {
+  claim if succeeds {
+    result.size == lineup.count * lineup.repeats and result[0] == first
+  }
+
+  claim if succeeds {
+    every index in 1..result.size {
+      result[index] == result[index - 1] + lineup.gap_before(index)
+    }
+  }
+
+  claim if fails {
+    any index in 0..lineup.count * lineup.repeats {
+      lineup.closest_instant(first, index) > latest_instant
+    }
+  }
+
   var instants: List<Instant> = [first]
   while instants.size < lineup.size() {
+    invariant 1 <= instants.size <= lineup.size() and instants[0] == first
+    invariant instants[instants.size - 1] == lineup.closest_instant(first, instants.size - 1)
+
     next = instants[instants.size - 1] + lineup.gap_before(instants.size)
+    prove next == lineup.closest_instant(first, instants.size)
     instants.push(Instant.of(next) else fail Problem.outlasts_timer)
   }
 
@@ -62,6 +97,16 @@ pub fn closest(lineup: Lineup, first: Instant) -> List<Instant> {
 
 // Puts each picture the same time after the one before.
 pub fn evenly(lineup: Lineup, first: Instant, gap: Gap) -> List<Instant> {
+  spec size = lineup.count * lineup.repeats
+  claim succeeds == (lineup.suits(gap) and first + (size - 1) * gap <= latest_instant)
+  claim if succeeds { result.size == size and result[0] == first }
+  claim if succeeds {
+    every index in 1..result.size { result[index] == result[index - 1] + gap }
+  }
+
+  // The gap that a refusal names is the least that would do.
+  claim if fails :gap_too_short(least, _) { lineup.suits(least) and not lineup.suits(least - 1) }
+
   least = least_even_gap(lineup)
   if gap < least {
     fail Problem.gap_too_short(least, outlasts_timer(lineup, first, least))
@@ -71,12 +116,25 @@ pub fn evenly(lineup: Lineup, first: Instant, gap: Gap) -> List<Instant> {
   List.filled_by<Instant>(Int(lineup.size()), index => first + index * gap)
 }
 
+// Whether this gap is long enough before every picture but the first.
+pub spec fn Lineup.suits(self, gap: Int) -> Bool {
+  every index in 1..@count * @repeats {
+    gap >= firmware.least_gap(@heights[index % @heights.size], @recovery)
+  }
+}
+
 // Returns 0 for one picture, which has no gaps.
 fn least_even_gap(lineup: Lineup) -> Gap {
+  claim lineup.suits(result)
+  claim result == 0 or not lineup.suits(result - 1)
+
   var least = 0
 
   // The gaps repeat once the first height has come round again.
   for index in 1..Int(min(lineup.size(), lineup.heights.size + 1)) {
+    invariant every done in 1..index { least >= lineup.gap_before(done) }
+    invariant least == 0 or any done in 1..index { least == lineup.gap_before(done) }
+
     least = max(least, lineup.gap_before(index))
   }
 
@@ -85,11 +143,23 @@ fn least_even_gap(lineup: Lineup) -> Gap {
 
 // This divides, since the show's length may not even fit in 128 bits.
 fn outlasts_timer(lineup: Lineup, first: Instant, gap: Gap) -> Bool {
+  claim result == (first + (lineup.count * lineup.repeats - 1) * gap > latest_instant)
+
   gap > 0 and lineup.size() - 1 > (latest_instant - first) / gap
 }
 
 // Fails unless there's one cue for each picture, and none is too early.
 pub fn check_cues(lineup: Lineup, cues: [Instant]) {
+  claim succeeds == lineup.allows(cues)
+
+  // A refusal names the first cue that's too early, and the earliest that it could be.
+  claim if fails :early_cue(picture, earliest) {
+    1 <= picture <= cues.size
+      and cues[picture - 1] < earliest
+      and earliest == lineup.earliest(cues, picture - 1)
+      and every index in 0..picture - 1 { cues[index] >= lineup.earliest(cues, index) }
+  }
+
   if cues.size != lineup.size() { fail Problem.wrong_cue_count(cues.size, lineup.size()) }
   for index, cue in cues {
     earliest = firmware.earliest_after(cues.get(index - 1), lineup.height(index), lineup.recovery)
