@@ -43,10 +43,20 @@ pub type Firmware {
   // settled.
   pub readonly previous: Instant? = none,
 
+  // The valve and the tick of each trigger since the curtain last settled.
+  unsettled: ProofOnly<List<(rig.Valve, Int)>> = proof_only([]),
+
   // For the latest picture's size, which the next one usually shares.
   timetable: Timetable,
 }
   claim @timetable.lags.is_prefix_of(@lags), @timetable.recovery == @recovery
+
+  // However slow it was, each of those drops left over 201.4 ms before the latest instant.
+  claim every (valve, tick) in @unsettled {
+    valve < @lags.size
+      and @previous is some(instant)
+      and (instant - tick) * 10 - timing.longest_delay(@lags[valve]) > 201_400
+  }
 
 pub fn Firmware.calibrate(valves: Width, recovery: Recovery) -> Firmware {
   claim if succeeds {
@@ -123,12 +133,33 @@ pub fn Firmware.show(edit self, picture: Bitmap, instant: Instant, is_last: Bool
   claim before Controller.fire(valve, tick) { has_recovered(valve, tick, old @lags, old @recovery) }
   claim if is_last { timing.has_settled() }
 
+  // The same goes for the triggers of earlier pictures on this timer, and their drops have all
+  // fallen for the 782,062 microseconds to the pool by this picture's flash.
+  claim before Controller.fire(valve, tick) {
+    every (fired, earlier) in old @unsettled {
+      fired != valve
+        or (tick - earlier) * 10 >= timing.longest_delay((old @lags)[fired]) + old @recovery
+    }
+  }
+
+  claim before Controller.flash(tick) {
+    every (fired, earlier) in old @unsettled {
+      (tick - earlier) * 10 >= timing.longest_delay((old @lags)[fired]) + 782_062
+    }
+  }
+
+  claim before Controller.restart_timer() { (old @unsettled).is_empty() }
+  claim if not is_last {
+    @unsettled
+      == old @unsettled + Controller.fire.calls.map(call => (call.args.valve, Int(call.args.tick)))
+  }
+
   if not @timetable.fits(picture) {
     @timetable = Timetable(@lags[..picture.width], @recovery, picture.height)
   }
 
   plan = @timetable.schedule(picture)
-  prove every shot in plan.fired { shot.lead <= instant } by {
+  prove every shot in plan.fired { shot.lead <= earliest_instant(picture.height) } by {
     timing.lead_grows(
       shot.row,
       @lags[shot.valve],
@@ -137,10 +168,23 @@ pub fn Firmware.show(edit self, picture: Bitmap, instant: Instant, is_last: Bool
     )
   }
 
+  prove every shot in plan.fired {
+    shot.lead * 10 - timing.longest_delay(@lags[shot.valve]) > 201_400
+  } by {
+    timing.leaves_early(shot.row, @lags[shot.valve])
+  }
+
   if @previous is none { Controller.restart_timer() }
   play(plan.fired, instant)
   if is_last { Controller.wait_until(u32(instant + settle_ticks)) }
   @previous = if is_last { none } else { instant }
+  @unsettled = proof_only(
+    if is_last {
+      []
+    } else {
+      @unsettled + plan.fired.map(shot => (shot.valve, instant - shot.lead))
+    }
+  )
   plan
 }
 
