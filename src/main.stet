@@ -29,11 +29,35 @@ claim before Curtain.new(_, recovery, seed) {
   }
 }
 
-claim before Firmware.show(firmware, _, instant) {
+claim before Firmware.show(firmware, _, _) {
+  any cli.read<Options> returned options { firmware.recovery == options.recovery.micros() }
+}
+
+claim before Firmware.show(firmware, picture, instant) {
   any cli.read<Options> returned options {
-    firmware.recovery == options.recovery.micros()
-      and (options.is_show() or instant * 10 == (options.at else 1s).micros())
+    is_as_asked(options, firmware.previous, picture, instant)
   }
+}
+
+// Whether the next picture is at just the time that was asked for, on the right timer: a show's
+// starts once, and otherwise each picture has its own.
+spec fn is_as_asked(options: Options, previous: Instant?, picture: Bitmap, instant: Int) -> Bool {
+  shown = Firmware.show.calls.size
+  is_show = options.show
+    or options.gap is not none
+    or options.cues is not none
+    or options.repeat is not none
+  (previous is not none) == (is_show and shown > 0)
+    and if options.cues is not none {
+      last cue_file.parse returned cues and shown < cues.size and cues[shown] == instant
+    } else if previous is some(earlier) {
+      match options.gap {
+        some(gap) => (instant - earlier) * 10 == gap.micros()
+        none => instant - earlier == firmware.least_gap(picture.height, options.recovery.micros())
+      }
+    } else {
+      instant * 10 == (options.at else 1s).micros()
+    }
 }
 
 // No picture is found to be too large or too late once the water is running.
@@ -261,10 +285,12 @@ fn Exhibit.show_each(
   add: fn([u8]) fails io.Error,
 ) {
   require @firmware.previous is none
+  claim if succeeds { @firmware.previous is none }
 
   played = if timing is :show(instants) { instants.size } else { count }
   for index in 0..played {
     invariant Exhibit.show.calls.size == index
+    invariant Firmware.show.calls.size == index
     invariant if timing is :show(instants) and 0 < index < played {
       @firmware.previous == instants[index - 1]
     } else {
