@@ -329,9 +329,20 @@ fn print_file(options: Options, file: cli.FileOrDash) {
       and Exhibit.show.calls.size == parsed.size * (options.repeat else 1)
   }
 
-  // The instant only has to suit a picture that's in the file.
+  // The times only have to suit the pictures that are in the file, and a show's first instant only
+  // the first of them.
+  claim before checked_timing(_, lineup) {
+    last picture_file.parse returned parsed
+      and lineup.heights == parsed.map(picture => picture.height)
+      and lineup.count == parsed.size
+      and lineup.repeats == (options.repeat else 1)
+      and lineup.recovery == options.recovery.micros()
+  }
+
   claim before checked_instant(_, height) {
-    last picture_file.parse returned parsed and any picture in parsed { picture.height >= height }
+    last picture_file.parse returned parsed
+      and (not options.is_show() or parsed[0].height == height)
+      and any picture in parsed { picture.height >= height }
   }
 
   pictures = read_pictures(file)
