@@ -170,8 +170,6 @@ pub fn Firmware.show(edit self, picture: Bitmap, instant: Instant, is_last: Bool
 
   prove every shot in plan.fired {
     shot.lead * 10 - timing.longest_delay(@lags[shot.valve]) > 201_400
-  } by {
-    timing.leaves_early(shot.row, @lags[shot.valve])
   }
 
   if @previous is none { Controller.restart_timer() }

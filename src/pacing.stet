@@ -84,9 +84,6 @@ pub fn closest(lineup: Lineup, first: Instant) -> List<Instant> {
 
   var instants: List<Instant> = [first]
   while instants.size < lineup.size() {
-    invariant 1 <= instants.size <= lineup.size() and instants[0] == first
-    invariant instants[instants.size - 1] == lineup.closest_instant(first, instants.size - 1)
-
     next = instants[instants.size - 1] + lineup.gap_before(instants.size)
     prove next == lineup.closest_instant(first, instants.size)
     instants.push(Instant.of(next) else fail Problem.outlasts_timer)
@@ -132,9 +129,6 @@ fn least_even_gap(lineup: Lineup) -> Gap {
 
   // The gaps repeat once the first height has come round again.
   for index in 1..Int(min(lineup.size(), lineup.heights.size + 1)) {
-    invariant every done in 1..index { least >= lineup.gap_before(done) }
-    invariant least == 0 or any done in 1..index { least == lineup.gap_before(done) }
-
     least = max(least, lineup.gap_before(index))
   }
 

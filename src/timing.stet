@@ -68,11 +68,6 @@ pub proof fn lead_grows(row: Row, lag: MeasuredLag, lower_row: Row, longer_lag: 
   claim lead_ticks(row, lag) <= lead_ticks(lower_row, longer_lag)
 }
 
-// Even the slowest shot at the top row leaves over 201.4 ms before the instant.
-pub proof fn leaves_early(row: Row, lag: MeasuredLag) {
-  claim lead_ticks(row, lag) * 10 - longest_delay(lag) > 201_400
-}
-
 // Returns how many ticks after a trigger a valve is sure to have recovered.
 pub fn busy_ticks(lag: MeasuredLag, recovery: Recovery) -> u32 {
   // By then the slowest possible shot has recovered, and a tick sooner it hadn't.
