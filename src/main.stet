@@ -107,6 +107,7 @@ Drawing is cli.Cli { shape as "--shape", count as "-n --count" }
 Options is cli.Cli {
   at as "--at TIME",
   gap as "--every TIME",
+  cues as "--cues FILE",
   recovery as "--recovery TIME",
   quiet as "-q --quiet",
   command as "COMMAND"
