@@ -149,6 +149,21 @@ fn checked_timing(options: Options, lineup: Lineup) -> Timing {
 
   claim if succeeds and result is :show(instants) { lineup.allows(instants) }
 
+  // It's the times that were given that are judged, so no others can cause a refusal.
+  spec start = (options.at else 1s).micros()
+  claim before checked_instant(at, _) { options.cues is none and at.micros() == start }
+  claim before pacing.closest(judged, first) {
+    judged == lineup and first * 10 == start and options.gap is none
+  }
+
+  claim before pacing.evenly(judged, first, gap) {
+    judged == lineup and first * 10 == start and options.gap?.micros() == gap * 10
+  }
+
+  claim before pacing.check_cues(judged, cues) {
+    judged == lineup and last cue_file.parse returned parsed and parsed == cues
+  }
+
   if not options.is_show() {
     tallest = lineup.heights.max() else panic("there's a picture")
     return :apart(checked_instant(options.first_instant(), tallest))
