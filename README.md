@@ -29,8 +29,28 @@ P4). `draw` makes its own pictures, and `--help` lists the options.
     waterfall draw --count 1000 --valves 300 --rows 128 > show.txt
 
 The last takes under a second. The exit code is 0 even if pixels were skipped, 1 if calibration
-finds a faulty valve, 2 for a picture or an option that's refused, and 3 if the output was lost. A
-closed pipe, as after `| head`, ends it quietly with 141.
+finds a faulty valve, 2 for a picture, a cue or an option that's refused, and 3 if the output was
+lost. A closed pipe, as after `| head`, ends it quietly with 141.
+
+## Shows
+By default each picture gets a restarted timer. With `--show`, the timer starts once after
+calibration, all the pictures are played on it, and a last line sums them up.
+
+    $ waterfall draw --count 3 --show | tail -1
+    Show of 3 pictures: 855 drops, 0 pixels skipped. The curtain is empty at 2.743s.
+
+| Option | The instants |
+|-|-|
+| `--show` | The first is at `--at`, and each other follows after its least gap |
+| `--every TIME` | The first is at `--at`, and the others are this far apart |
+| `--cues FILE` | Each is a line of the file, written as for `--at`. It can't go with `--at` or `--every` |
+| `--repeat N` | Plays the series N times, at any of those timings |
+
+The last three imply `--show`. The least gap before a picture is the greater of 581 ms, in which a
+top row reaches the pool, and the earliest `--at` that the picture allows alone (205.98 ms for one
+row, 751.46 ms for 128) plus however much `--recovery` is above 200 ms. A time that's too early is
+refused with the earliest that would do, and so is never moved. A show that outlasts the timer, at
+almost 12 hours, is refused too.
 
 ## The curtain
 | | |
@@ -61,20 +81,22 @@ simulator's times can't overflow, however long the show.
   or don't fit the curtain. src/formats.stet says what a file means.
 - A raw PBM is refused if a longer header would fit it too, and so shift its picture. Blanks after
   its last row are ignored, even if they were meant as pixels that the header didn't count.
-- Each of those pictures is shown once, in order.
+- Those pictures are shown in order, once each, or as many times over as `--repeat` says.
 
 **The firmware**
 - Calibration accepts valves that meet the table above, and measures each lag to within 55 µs.
 - With lags measured that well, every scheduled drop is within 1 mm of its pixel at the instant,
   whatever the jitter does.
 - Each lit pixel is scheduled or skipped, just once, and no other pixel is. A pixel is skipped only
-  if its valve may still be recovering from an earlier drop.
+  if its valve may still be recovering from an earlier drop of the same picture, in a show too.
 - The controller is sent exactly the scheduled triggers, in order of time, and then one flash at the
   instant. An instant that's accepted leaves time for all of them.
 - No valve is triggered before it has recovered, if it meets the table. Within a picture, its
-  triggers are far enough apart. Each picture, and each round of calibration, restarts the timer,
-  and ends with a wait that lets every valve recover and every drop land. A round fires a valve just
-  once, and no other code drives the valves.
+  triggers are far enough apart, and so are those of different pictures in a show. The timer only
+  restarts once every valve has recovered and every drop has landed. A round of calibration fires a
+  valve just once, and no other code drives the valves.
+- At each instant of a show, the earlier pictures' drops are in the pool, and no later picture's
+  valve has been triggered.
 
 These proofs stop at the `Controller` port. They take it that the controller waits for each tick,
 and that its valves, its beam and its drops behave as the table says.
@@ -87,11 +109,18 @@ and that its valves, its beam and its drops behave as the table says.
   run that's killed may lose the last of it.
 
 **The command**
-- The firmware gets `--at` and `--recovery` unchanged, and the simulator gets `--recovery` and
-  `--seed`. The program uses no clock, and no other source of chance.
+- The firmware gets `--recovery` unchanged, and the simulator gets `--recovery` and `--seed`. The
+  program uses no clock, and no other source of chance.
+- Each picture's instant is exactly what `--at`, `--every` or the cue that was read for it says, or
+  else comes just its least gap after the one before. A show's timer starts once.
 - A picture that doesn't fit, or an instant that's too early, is found before any water falls.
-- Once its options are accepted, a request is refused just when its file can't be read or printed,
-  or its instant is too early for its tallest picture.
+- Once its options are accepted, a request to `print` is refused just when its file can't be read or
+  printed, or its times can't be kept. Outside a show, that's an instant that's too early for the
+  tallest picture. In a show, it's a first instant that's too early for the first picture, a gap
+  that's too short, an instant past the timer's end, or cues that can't be read or are too few or
+  too many. `draw` has the same checks, but that it gives them its true size is only tested.
+- The least `--every` that's found for a refusal is the least that suits every gap. The early cue
+  that's found is the first, along with the earliest time that it could have.
 - A refusal exits with 2. A faulty valve exits with 1, and no picture is shown.
 
 ## What's checked on every run
@@ -105,12 +134,15 @@ photo is checked.
 - That calibration names a valve that gives no drop, or whose eight drops are too early, too late
   or too uneven. A valve with too much jitter can pass by luck, and then only the check above stops
   a drop that's more than 1 mm off. Calibration doesn't measure the recovery time.
-- Reading the command line, opening the file, and exiting with 3 when output is lost.
+- Reading the command line and the times in a cue file, opening the files, and exiting with 3 when
+  output is lost.
+- That a picture's text in a show is what it would be outside one, apart from its times.
 - The pictures that `draw` makes, and how many.
 - The rest of the text: braille snapshots, `--schedule`, the headings, the figures for the lags and
-  the worst error, and the reasons for refusals.
+  the worst error, a show's last line, and the reasons for refusals.
 
 Random files in each format are run through the command, and the output is read back and compared
-with their pixels. The scheduler is also compared with a plain version, and on short columns with a
-search for a choice that skips fewer pixels. slow/long_show.sh, which is run by hand, shows 215
-million pictures.
+with their pixels. Random shows are compared with times that are worked out separately, and with the
+same pictures outside a show. The scheduler is also compared with a plain version, and on short
+columns with a search for a choice that skips fewer pixels. slow/long_show.sh, which is run by hand,
+shows 215 million pictures, each on its own timer.
