@@ -1,7 +1,9 @@
 # Notes
 
 ## Open questions about the spec
-None.
+- The `--csv` ticket leaves no room on standard output for skipped pixels, and doesn't say where they
+  go, but SPEC.md has every one reported (rule 3). So with `--csv` they're listed on standard error,
+  and the exit code is still 0. Is that what's wanted?
 
 ## Rules that must always hold
 1. At each picture's instant, the only drops in the air are that picture's, each within 1 mm of its
@@ -17,6 +19,8 @@ None.
 6. A picture or an instant that the curtain can't honor is refused with a reason, before any water
    falls. It's never cropped or shifted.
 7. A time that the technician gives is kept exactly, or refused.
+8. A `--csv` list has exactly the triggers and flashes that the same show plays without `--csv`, at
+   the same times, and its ticks never go backwards. Standard output has nothing else.
 
 ## Other rules
 - A valve is busy from its trigger until its drop has left, and then for the recovery time.
@@ -39,8 +43,9 @@ None.
 - The same command and seed always print the same output.
 
 ### Shows
-- `--show`, `--every`, `--cues` and `--repeat` each make a show, which is played on one timer and
-  ends with its totals and the time when the curtain is empty, 581 ms after the last instant.
+- `--show`, `--every`, `--cues`, `--repeat` and `--csv` each make a show, which is played on one
+  timer. Without `--csv`, it ends with its totals and the time when the curtain is empty, 581 ms
+  after the last instant.
 - The least gap before a picture is the greater of 581 ms and the earliest `--at` that it allows
   alone, plus however much `--recovery` is above 200 ms, rounded up to a tick. The step from the
   last picture back to the first is a gap like any other.
@@ -52,3 +57,12 @@ None.
 - A cue file's faults are looked for in this order: a line that `--at` wouldn't accept, the number
   of times, and then a cue that's too early. Blank lines count in the lines' numbers, and a
   byte-order mark is ignored. `--cues` doesn't take `-` for standard input.
+
+### Trigger lists
+- `--csv` prints the header `tick,event,valve`, and then for each picture a `fire` line for each
+  trigger, in the order of `--schedule`, and a `flash` line. Calibration's triggers aren't listed.
+- `--schedule`, `--braille` and `--quiet` change nothing about it.
+- If the show is refused or a valve is faulty, not even the header is printed.
+- Each picture that skips pixels has its heading and its list of skips on standard error, in a show's
+  words, each time that it's played. Nothing is written there for any other picture.
+- If those skips can't be written, the run stops before that picture's lines, and exits with 3.
