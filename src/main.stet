@@ -2,6 +2,7 @@
 import cli
 import io
 import system
+import unix { Stderr }
 import ./bitmap { Bitmap, Height, Width }
 import ./calibration { FaultyValve }
 import ./cue_file
@@ -14,6 +15,7 @@ import ./rig { Controller, Recovery, tick_micros }
 import ./simulator { Curtain }
 import ./skip_list
 import ./snapshot { Snapshot }
+import ./trigger_list
 
 // Only these two drive the valves. Neither restarts the timer until the curtain has settled, so no
 // valve is still recovering then.
@@ -47,6 +49,7 @@ spec fn is_as_asked(options: Options, previous: Instant?, picture: Bitmap, insta
     or options.gap is not none
     or options.cues is not none
     or options.repeat is not none
+    or options.csv
   (previous is not none) == (is_show and shown > 0)
     and if options.cues is not none {
       last cue_file.parse returned cues and shown < cues.size and cues[shown] == instant
@@ -61,7 +64,7 @@ spec fn is_as_asked(options: Options, previous: Instant?, picture: Bitmap, insta
 }
 
 // No picture is found to be too large or too late once the water is running.
-claim before Exhibit.show(exhibit, picture, instant, _) {
+claim before Exhibit.show(exhibit, _, picture, instant, _) {
   picture.width <= exhibit.firmware.lags.size
     and instant >= firmware.earliest_after(
       exhibit.firmware.previous, picture.height, exhibit.firmware.recovery,
@@ -75,6 +78,7 @@ data Options {
   gap: WholeTicks?,  // the time from each instant of a show to the next
   cues: cli.File?,  // a show's instants, with a line for each picture
   repeat: Count?,  // play the whole series N times, as a show
+  csv: Bool,  // print only a show's triggers and flashes, for a controller to load
   recovery: RecoveryTime = 1ms,  // how long a valve needs after its drop has left
   seed: u64 = 1,  // picks the simulated valves
   schedule: Bool,  // list every trigger
@@ -88,7 +92,7 @@ data Options {
 fn Options.first_instant(self) -> InstantTime { @at else 1s }
 
 fn Options.is_show(self) -> Bool {
-  @show or @gap is not none or @cues is not none or @repeat is not none
+  @show or @gap is not none or @cues is not none or @repeat is not none or @csv
 }
 
 type Command =
@@ -207,9 +211,10 @@ fn Exhibit.new(valves: Width, recovery: Recovery, seed: u64) -> Exhibit {
   Exhibit { firmware: calibrated, curtain }
 }
 
-// Shows the picture, and returns its part of the output.
+// Shows the picture, and returns its part of the output, which goes below any heading.
 fn Exhibit.show(
   edit self,
+  heading: Str,
   picture: Bitmap,
   instant: Instant,
   is_last: Bool,
@@ -218,14 +223,24 @@ fn Exhibit.show(
   // The photo has passed its check, against the schedule that was played.
   claim last Firmware.show returned plan and snapshot.is_faithful(@curtain.photo, plan.fired)
 
-  // The text ends with a list of the pixels that got no drop.
-  claim last Firmware.show returned plan
-    and plan.accounts_for(picture)
-    and skip_list.ends_with_list(result, plan.skipped)
+  // The text ends with a list of the pixels that got no drop. With --csv, any such list has been
+  // written to standard error instead, and that's all that can fail.
+  claim fails == (options.csv and Stderr.write returned :failed(_))
+  claim if succeeds {
+    last Firmware.show returned plan
+      and plan.accounts_for(picture)
+      and if not options.csv {
+        skip_list.ends_with_list(result, plan.skipped)
+      } else if plan.skipped.is_empty() {
+        Stderr.write never called
+      } else {
+        any Stderr.write(told) returned :done { skip_list.ends_with_list(told, plan.skipped) }
+      }
+  }
 
   // The snapshot is taken from the photo, and has a drop at each pixel that was fired, and no
   // other.
-  claim if not options.quiet and not options.braille {
+  claim if succeeds and not (options.csv or options.quiet or options.braille) {
     last Firmware.show returned plan
       and last Snapshot.text(seen) returned drawn
       and seen.shows(picture, plan.fired)
@@ -240,6 +255,12 @@ fn Exhibit.show(
   worst = snapshot.checked_error(@curtain.photo, plan.fired)
   @drops += plan.fired.size
   @skips += plan.skipped.size
+
+  if options.csv {
+    // The controller would reject a list of skips, but the technician still has to be told.
+    if not plan.skipped.is_empty() { write_stderr(heading + skip_list.text(plan.skipped)) }
+    return trigger_list.text(plan.fired, instant)
+  }
 
   var text = ""
   if options.schedule {
@@ -258,6 +279,11 @@ fn Exhibit.show(
   }
 
   text + report.outcome(plan, worst)
+}
+
+// Unlike `io.print_error`, this fails if the text is lost.
+fn write_stderr(text: Str) {
+  if Stderr.write(text) is :failed(reason) { fail io.Error { path: "standard error", reason } }
 }
 
 spec fn has_written_each_picture() -> Bool {
@@ -282,16 +308,16 @@ fn show_all(
     checked_timing(options, Lineup { heights, count, repeats: options.repeat else 1, recovery })
   var exhibit = Exhibit(widest, recovery, options.seed)
   io.with_stdout(add => {
-    add(report.calibration(exhibit.firmware.lags))
+    add(if options.csv { trigger_list.header } else { report.calibration(exhibit.firmware.lags) })
     exhibit.show_each(timing, count, options, next, add)
-    if timing is :show(instants) {
+    if not options.csv and timing is :show(instants) {
       last = instants[instants.size - 1]
       add("\n" + report.totals(instants.size, exhibit.drops, exhibit.skips, last))
     }
   })
 }
 
-// Shows each picture under its heading. A show goes round the series until it has had each instant.
+// Shows and prints each picture. A show goes round the series until it has had each instant.
 fn Exhibit.show_each(
   edit self,
   timing: Timing,
@@ -319,8 +345,10 @@ fn Exhibit.show_each(
     }
 
     picture = next(index % count)
-    add("\nPicture {index + 1}, {picture.width} by {picture.height}, at {rig.duration(instant)}\n")
-    add(@show(picture, instant, is_last, options))
+    heading =
+      "Picture {index + 1}, {picture.width} by {picture.height}, at {rig.duration(instant)}\n"
+    if not options.csv { add("\n{heading}") }
+    add(@show(heading, picture, instant, is_last, options))
   }
 }
 
@@ -335,7 +363,7 @@ fn print_file(options: Options, file: cli.FileOrDash) {
     last io.Reader.read_all returned contents and contents == input
   }
 
-  claim before Exhibit.show(_, picture, _, _) {
+  claim before Exhibit.show(_, _, picture, _, _) {
     last picture_file.parse returned parsed
       and parsed.get(Exhibit.show.calls.size % parsed.size) == picture
   }

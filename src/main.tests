@@ -145,13 +145,14 @@ fn show_on_valves(seed: u64) -> Text {
     gap: none,
     cues: none,
     repeat: none,
+    csv: false,
     schedule: false,
     braille: false,
     quiet: true,
     command,
   }
 
-  exhibit.show(Bitmap.drawn_by(8, 128, (_, row) => row == 127), 100_000, true, options)
+  exhibit.show("", Bitmap.drawn_by(8, 128, (_, row) => row == 127), 100_000, true, options)
 }
 
 test "a picture is stopped if the valves have changed since their calibration" {
@@ -452,6 +453,134 @@ test "--cues counts the repeats, needs its file, and goes with no other time" wi
       expect run_command("draw -n 2 --cues cues {option}")
         == refusal("--cues gives every instant, so it can't go with --at or --every (see --help)")
     }
+  })
+}
+
+fn listing(lines: [Str]) -> CommandResult {
+  CommandResult { stdout: "tick,event,valve\n" + lines.join("\n") + "\n" }
+}
+
+test "--csv lists each picture's triggers and then its flash" with scenarios {
+  with_tool(() => {
+    expect run_command("print - --csv", input: "#.#\n.#.\n")
+      == listing(["78565,fire,1", "79497,fire,0", "79535,fire,2", "100000,flash,"])
+    expect run_command("print - --csv", input: "#.#\n.#.\n\n...\n\n##\n") == CommandResult {
+      stdout: """
+        tick,event,valve
+        78565,fire,1
+        79497,fire,0
+        79535,fire,2
+        100000,flash,
+        158100,flash,
+        195697,fire,0
+        195751,fire,1
+        216200,flash,
+
+        """,
+    }
+  })
+}
+
+test "--csv follows --at, --every, --repeat and --seed" with scenarios {
+  with_tool(() => {
+    expect run_command(
+      "print - --csv --every 2s --repeat 2 --at 500ms --seed 7",
+      input: "#.\n##\n\n.#\n",
+    )
+      == CommandResult {
+        stdout: """
+          tick,event,valve
+          28511,fire,0
+          28638,fire,1
+          29497,fire,0
+          50000,flash,
+          229624,fire,1
+          250000,flash,
+          428511,fire,0
+          428638,fire,1
+          429497,fire,0
+          450000,flash,
+          629624,fire,1
+          650000,flash,
+
+          """,
+      }
+  })
+}
+
+test "--csv follows --cues, to both ends of the timer" with scenarios {
+  with_tool(() => {
+    scenarios.write_file("music.txt", "205.98ms\n42948.67295s\n")
+    expect run_command("print - --csv --cues music.txt", input: "#\n\n#\n")
+      == listing(["95,fire,0", "20598,flash,", "4294846792,fire,0", "4294867295,flash,"])
+  })
+}
+
+test "--csv follows --recovery" with scenarios {
+  with_tool(() => {
+    expect run_command(
+      "print - --csv --recovery 500ms --repeat 2",
+      input: "#\n" + ".\n".repeat(100),
+    ) == listing(["79497,fire,0", "100000,flash,", "176874,fire,0", "197377,flash,"])
+  })
+}
+
+test "--schedule, --braille and --quiet change nothing about --csv" with scenarios {
+  flags = each("", "--schedule", "--braille", "-q", "--schedule --braille -q")
+  with_tool(() => {
+    expect run_command("draw --csv --shape heart --valves 3 --rows 2 {flags}")
+      == listing(["78565,fire,1", "79551,fire,1", "100000,flash,"])
+  })
+}
+
+test "--csv refuses what a show does, and then prints no header" with scenarios {
+  with_tool(() => {
+    expect run_command("print - --csv --every 580.99ms", input: "#\n\n#\n")
+      == refusal("the pictures are too close: --every must be at least 581ms")
+    scenarios.write_file("cues", "1s\n1.5s\n")
+    scenarios.write_file("flawed", "#\n\n#x\n")
+    for request in [
+      "print missing",
+      "print flawed",
+      "print arrow --at 225.25ms",
+      "print arrow --repeat 2 --at 42948.09196s",
+      "draw --cues cues",
+      "draw --cues cues -n 2",
+      "draw --cues cues --at 1s",
+      "draw --recovery 501ms",
+    ] {
+      refused = run_command("{request} --csv")
+      expect refused.exit_code == 2 and refused.stdout == ""
+      expect refused == run_command("{request} --show")
+    }
+  })
+}
+
+test "with --csv, skipped pixels are reported on standard error" with scenarios {
+  flags = each("", "-q")
+  with_tool(() => {
+    expect run_command("print - --csv --at 205.98ms {flags}", input: "##\n\n{tall}\n.#\n")
+      == CommandResult {
+        stdout: """
+          tick,event,valve
+          95,fire,0
+          149,fire,1
+          20598,flash,
+          20693,fire,0
+          20747,fire,1
+          75241,fire,0
+          95744,flash,
+          133395,fire,1
+          153844,flash,
+
+          """,
+        stderr: """
+          Picture 2, 2 by 128, at 957.44ms
+          Skipped 1 pixel while valves recovered:
+            row 126: column 0
+
+          """,
+      }
   })
 }
 

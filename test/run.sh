@@ -28,8 +28,14 @@ expect_text err 'no such file or folder'
 
 expect_exit 0 "$PROGRAM" --help
 expect_text out usage
+expect_text out --csv
 
 if [ -w /dev/full ]; then
   expect_exit 3 sh -c '"$PROGRAM" draw > /dev/full'
   expect_text err 'the output is incomplete'
+  expect_exit 3 sh -c '"$PROGRAM" draw --csv > /dev/full'
+
+  # With --csv, it's an error to lose the report of a skip, but only if there is one.
+  expect_exit 3 sh -c '"$PROGRAM" draw --csv --recovery 500ms 2> /dev/full'
+  expect_exit 0 sh -c '"$PROGRAM" draw --csv 2> /dev/full'
 fi
