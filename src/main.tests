@@ -829,3 +829,44 @@ test "a show keeps its times, and otherwise prints what its pictures do apart" (
         + "{skips.with_noun("pixel")} skipped. The curtain is empty at {empty}.\n"
   })
 }
+
+// Does by hand what --csv is for: takes the list, and the skips, out of a show's --schedule.
+fn cut_from_schedule(output: Str, instants: [Int]) -> CommandResult {
+  var stdout = "tick,event,valve\n", stderr = ""
+  for at, part in output.cut_text("\nShow of ").0.split_text("\nPicture ").list()[1..] {
+    lines = part.lines()
+    for line in lines[1..].filter(line => is_trigger(line)) {
+      words = line.words().list()
+      stdout.add("{number(words[0].replace(".", "")) / 10},fire,{words[1]}\n")
+    }
+
+    expect lines[0].ends_with(", at {instants[at] * 1us}")
+    stdout.add("{instants[at] / 10},flash,\n")
+    if part.cut_text("\nSkipped ").1 is some(skips) {
+      stderr.add("Picture {lines[0]}\nSkipped {skips}")
+    }
+  }
+
+  CommandResult { stdout, stderr }
+}
+
+test "--csv has just what the same show plays and skips, and never goes backwards" (
+  seed: u64,
+  pace: Pace,
+) with scenarios {
+  var rng = random.new(seed)
+  samples = List.filled_by(rng.between(1, 3), _ => random_sample(edit rng))
+  repeats = rng.between(1, 2)
+  played = List.filled_by(samples.size * repeats, at => samples[at % samples.size])
+  recovery = rng.below(if rng.chance(0.5) { 500_001 } else { 5_000 })
+  (instants, options) = random_timing(edit rng, pace, played, recovery)
+  command = "print series {options} --seed {seed} --recovery {recovery}us"
+    + if repeats > 1 { " --repeat {repeats}" } else { "" }
+  with_tool(() => {
+    scenarios.write_file("series", samples.flat_map(sample => sample.written(:sketch)))
+    scenarios.write_file("cues", instants.map(instant => "{instant}us\n").join(""))
+    listed = run_command("{command} --csv")
+    expect listed == cut_from_schedule(run_command("{command} --show --schedule").stdout, instants)
+    expect listed.stdout.lines()[1..].map(line => number(line.cut(',').0)).is_sorted()
+  })
+}

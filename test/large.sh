@@ -19,6 +19,23 @@ check() {
     }' out
 }
 
+# Checks that the output is a trigger list in order of time, with this many flashes, and that its
+# triggers and the skips on standard error add up to this many pixels.
+check_list() {
+  skipped=$(awk '/^Skipped / { gsub(/,/, ""); n += $2 } END { print n + 0 }' err)
+  awk -F, -v pictures="$1" -v drops="$(($2 - skipped))" '
+    NR == 1 { if ($0 != "tick,event,valve") bad++; next }
+    $1 < tick { bad++ }
+    { tick = $1 }
+    /^(0|[1-9][0-9]*),fire,(0|[1-9][0-9]*)$/ { fires++; next }
+    /^[1-9][0-9]*,flash,$/ { flashes++; next }
+    { bad++ }
+    END {
+      print flashes " flashes, " fires " of " drops " triggers, " bad + 0 " bad lines"
+      exit !(flashes == pictures && fires == drops && !bad)
+    }' out
+}
+
 # Writes a raw PBM whose pixels are all black.
 solid() {
   printf 'P4 %d %d\n' "$1" "$2"
@@ -37,6 +54,15 @@ solid 65535 128 > widest
 timeout 20 "$PROGRAM" print widest > out
 check 1 $((65535 * 128))
 
+# These valves are slow, which keeps the lists short enough to check.
+timeout 20 "$PROGRAM" print thousand --csv --recovery 100ms > out 2> err
+check_list 1000 $((1000 * 300 * 128))
+timeout 20 "$PROGRAM" print widest --csv --recovery 100ms > out 2> err
+check_list 1 $((65535 * 128))
+
+# The default valves need tens of millions of lines, so just the last is kept.
+timeout 20 "$PROGRAM" print thousand --csv 2> err | tail -1 | grep -qx '75170854,flash,'
+
 timeout 20 "$PROGRAM" print one --repeat 1000 > out
 check 1000 $((1000 * 300 * 128))
 tail -1 out | grep -q '^Show of 1,000 pictures: .* at 752.28954s.$'
@@ -47,3 +73,5 @@ awk 'BEGIN { for (i = 0; i < 73922; i++) print 206 + 581 * i "ms" }' > cues
 timeout 20 "$PROGRAM" print longest --cues cues > out
 check 73922 $((65535 + 73921))
 tail -1 out | grep -q '^Show of 73,922 pictures: .* at 42948.888s.$'
+timeout 20 "$PROGRAM" print longest --cues cues --csv > out 2> err
+check_list 73922 $((65535 + 73921))
