@@ -247,6 +247,14 @@ fn Exhibit.show(
       and result.contains(drawn)
   }
 
+  // With --csv, the text is just what `Firmware.show` claims to have sent to the controller.
+  claim Firmware.show.calls.size == 1
+  claim if succeeds and options.csv {
+    last Firmware.show(_, _, flashed) returned plan
+      and result
+        == trigger_list.wording(plan.fired.map(shot => (shot.valve, flashed - shot.lead)), flashed)
+  }
+
   claim @firmware.lags == old @firmware.lags, @firmware.recovery == old @firmware.recovery
   claim if is_last { @firmware.previous is none } else { @firmware.previous == instant }
 
@@ -290,6 +298,15 @@ spec fn has_written_each_picture() -> Bool {
   after Exhibit.show returned text { Stdout.write(text.bytes) called }
 }
 
+// Whether nothing has been printed but the list's header, and then each picture's text.
+spec fn has_printed_bare_list() -> Bool {
+  io.printed() == "tick,event,valve\n" + Exhibit.show.calls.flat_map(call => text_of(call))
+}
+
+spec fn text_of(call: CallOf<Exhibit.show>) -> [u8] {
+  if call.result is some(text) { text.bytes } else { [] }
+}
+
 // Shows a series of `count` pictures, which take turns at the heights, and are at most `widest`.
 fn show_all(
   options: Options,
@@ -302,6 +319,7 @@ fn show_all(
   claim before Exhibit.show { has_written_each_picture() }
   claim if succeeds { has_written_each_picture() }
   claim if succeeds { Exhibit.show.calls.size == count * (options.repeat else 1) }
+  claim if succeeds and options.csv { has_printed_bare_list() }
 
   recovery = options.recovery.micros()
   timing =
@@ -403,6 +421,8 @@ fn print_drawings(options: Options, drawing: Drawing) {
 }
 
 fn run(options: Options) {
+  claim if succeeds and options.csv { has_printed_bare_list() }
+
   match options.command {
     :print(file) => print_file(options, file)
     :draw(drawing) => print_drawings(options, drawing)
@@ -436,6 +456,9 @@ fn main() -> u8 {
 
   // A refusal exits with 2, before any water falls.
   claim if run failed Refusal { .. } { result == 2 and Firmware.calibrate never called }
+
+  // Neither prints anything, not even a trigger list's header.
+  claim if run failed Refusal { .. } or Firmware.calibrate failed _ { Stdout.write never called }
 
   // A request is refused if its files can't be read or printed, or its times can't be kept, and for
   // no other reason.
