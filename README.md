@@ -52,6 +52,26 @@ row, 751.46 ms for 128) plus however much `--recovery` is above 200 ms. A time t
 refused with the earliest that would do, and so is never moved. A show that outlasts the timer, at
 almost 12 hours, is refused too.
 
+## A list for the controller
+`--csv` implies `--show` and goes with any of its timings. The show still plays through the
+simulated curtain, but standard output is just a list that the curtain's controller can load.
+
+    $ printf '#.#\n.#.\n' | waterfall print - --csv
+    tick,event,valve
+    78565,fire,1
+    79497,fire,0
+    79535,fire,2
+    100000,flash,
+
+Each picture has a `fire` line for each trigger, and then a `flash` line at its instant. `tick` is
+the time on the show's timer, in ticks of 10 µs, and valves count from 0. Calibration's triggers
+aren't listed, and `--schedule`, `--braille` and `--quiet` change nothing. A show that's refused
+prints nothing, not even the header.
+
+Skipped pixels are reported on standard error, under their picture's heading, so keep that out of
+the file that you load. If that report can't be written, even to a closed pipe, the list stops short
+and the exit code is 3.
+
 ## The curtain
 | | |
 |-|-|
@@ -102,11 +122,16 @@ These proofs stop at the `Controller` port. They take it that the controller wai
 and that its valves, its beam and its drops behave as the table says.
 
 **From the schedule to the output**
-- Each picture's text ends with a list that names every skipped pixel once, and no other.
+- Each picture's text ends with a list that names every skipped pixel once, and no other. With
+  `--csv`, a picture that skips any has that list written to standard error instead, before its
+  lines are printed.
 - Its snapshot has an `O` at each pixel that was fired, and at no other. That rests on the check of
   the photo below, and doesn't cover `--braille`.
 - That text is sent to standard output before the next picture is shown. Output is buffered, so a
   run that's killed may lose the last of it.
+- With `--csv`, a run that succeeds prints the header, then a line for each trigger and flash that
+  the controller was sent for a picture, in the order that they were sent, and nothing else. They're
+  sent in order of time on one timer, so the ticks never go backwards.
 
 **The command**
 - The firmware gets `--recovery` unchanged, and the simulator gets `--recovery` and `--seed`. The
@@ -121,7 +146,8 @@ and that its valves, its beam and its drops behave as the table says.
   too many. `draw` has the same checks, but that it gives them its true size is only tested.
 - The least `--every` that's found for a refusal is the least that suits every gap. The early cue
   that's found is the first, along with the earliest time that it could have.
-- A refusal exits with 2. A faulty valve exits with 1, and no picture is shown.
+- A refusal exits with 2. A faulty valve exits with 1, and no picture is shown. Once the options
+  are accepted, neither prints anything on standard output.
 
 ## What's checked on every run
 The simulator stops the program if a valve is triggered before it has recovered. Each simulated drop
@@ -137,12 +163,14 @@ photo is checked.
 - Reading the command line and the times in a cue file, opening the files, and exiting with 3 when
   output is lost.
 - That a picture's text in a show is what it would be outside one, apart from its times.
+- That `--csv` plays the same triggers, and words its refusals the same, as the show without it.
 - The pictures that `draw` makes, and how many.
 - The rest of the text: braille snapshots, `--schedule`, the headings, the figures for the lags and
   the worst error, a show's last line, and the reasons for refusals.
 
 Random files in each format are run through the command, and the output is read back and compared
 with their pixels. Random shows are compared with times that are worked out separately, and with the
-same pictures outside a show. The scheduler is also compared with a plain version, and on short
-columns with a search for a choice that skips fewer pixels. slow/long_show.sh, which is run by hand,
-shows 215 million pictures, each on its own timer.
+same pictures outside a show, and their `--csv` lists are compared with their `--schedule`. The
+scheduler is also compared with a plain version, and on short columns with a search for a choice
+that skips fewer pixels. slow/long_show.sh, which is run by hand, shows 215 million pictures, each
+on its own timer.
