@@ -98,9 +98,11 @@ simulator's times can't overflow, however long the show.
 **From the file to the pictures**
 - Each picture has just the size and the pixels that the file gives it, as a sketch or in either
   kind of PBM. No picture is left out, and a file's contents are only refused if they're malformed
-  or don't fit the curtain. src/formats.stet says what a file means.
-- A raw PBM is refused if a longer header would fit it too, and so shift its picture. Blanks after
-  its last row are ignored, even if they were meant as pixels that the header didn't count.
+  or don't fit the curtain. src/formats.stet says what a file means. After a plain PBM, a line that
+  starts with `#` is a comment, even if it was meant as a sketch.
+- Blanks after a raw PBM's last row are ignored, even if they were meant as pixels. But if its first
+  byte of pixels looks like a blank or a `#`, no blanks may follow, since the picture could then
+  start in two places.
 - Those pictures are shown in order, once each, or as many times over as `--repeat` says.
 
 **The firmware**
@@ -109,29 +111,33 @@ simulator's times can't overflow, however long the show.
   whatever the jitter does.
 - Each lit pixel is scheduled or skipped, just once, and no other pixel is. A pixel is skipped only
   if its valve may still be recovering from an earlier drop of the same picture, in a show too.
+  That doesn't mean that a picture always skips the same pixels: with a wider picture in its file,
+  it can skip some that it doesn't skip alone (see REVIEWS.md).
 - The controller is sent exactly the scheduled triggers, in order of time, and then one flash at the
   instant. An instant that's accepted leaves time for all of them.
-- No valve is triggered before it has recovered, if it meets the table. Within a picture, its
-  triggers are far enough apart, and so are those of different pictures in a show. The timer only
-  restarts once every valve has recovered and every drop has landed. A round of calibration fires a
-  valve just once, and no other code drives the valves.
+- No valve is triggered before it has recovered, whether in calibration, within a picture or between
+  pictures. The timer only restarts once every valve has recovered and every drop has landed.
 - At each instant of a show, the earlier pictures' drops are in the pool, and no later picture's
   valve has been triggered.
 
-These proofs stop at the `Controller` port. They take it that the controller waits for each tick,
-and that its valves, its beam and its drops behave as the table says.
+These proofs are about what the firmware tells the controller. They assume that the controller waits
+for each tick, and that its valves, its beam and its drops behave as the table says. They also hold
+only for the valves that were calibrated, which are the simulated ones that `--seed` picks. On other
+valves, even of the same rating, a `--csv` list can miss its pixels and fire before a valve has
+recovered.
 
 **From the schedule to the output**
 - Each picture's text ends with a list that names every skipped pixel once, and no other. With
   `--csv`, a picture that skips any has that list written to standard error instead, before its
   lines are printed.
-- Its snapshot has an `O` at each pixel that was fired, and at no other. That rests on the check of
-  the photo below, and doesn't cover `--braille`.
-- That text is sent to standard output before the next picture is shown. Output is buffered, so a
-  run that's killed may lose the last of it.
+- A picture's snapshot has an `O` at each pixel that was fired, and at no other. That rests on the
+  1 mm check under "What's checked on every run", and doesn't cover `--braille`.
+- Each picture's text is sent to standard output before the next picture is shown. Output is
+  buffered, so a run that's killed may lose the last of it.
 - With `--csv`, a run that succeeds prints the header, then a line for each trigger and flash that
   the controller was sent for a picture, in the order that they were sent, and nothing else. They're
-  sent in order of time on one timer, so the ticks never go backwards.
+  sent in order of time on one timer, so the ticks never go backwards. A run that fails or is killed
+  can leave a shorter list that looks whole, so check the exit code.
 
 **The command**
 - The firmware gets `--recovery` unchanged, and the simulator gets `--recovery` and `--seed`. The
@@ -144,25 +150,29 @@ and that its valves, its beam and its drops behave as the table says.
   tallest picture. In a show, it's a first instant that's too early for the first picture, a gap
   that's too short, an instant past the timer's end, or cues that can't be read or are too few or
   too many. `draw` has the same checks, but that it gives them its true size is only tested.
-- The least `--every` that's found for a refusal is the least that suits every gap. The early cue
-  that's found is the first, along with the earliest time that it could have.
-- A refusal exits with 2. A faulty valve exits with 1, and no picture is shown. Once the options
-  are accepted, neither prints anything on standard output.
+- When `--every` is too short, the program works out the least that suits every gap. When cues are
+  too early, it finds the first of them, and the earliest time that it could have.
+- Once the options are accepted, a refusal exits with 2, and a faulty valve with 1. Neither shows a
+  picture, or prints anything on standard output.
+
+In these rules, "too early" and "too short" go by the program's own limits, as given under "Shows".
+It's proved that they leave enough time. That the earliest `--at` is no later than the figures given
+there is only tested.
 
 ## What's checked on every run
 The simulator stops the program if a valve is triggered before it has recovered. Each simulated drop
 is measured against its own pixel, and the program stops if one is missing, stray or more than 1 mm
 off. It's proved that these checks use the given recovery time and 1 mm, and that every picture's
-photo is checked.
+drops are checked.
 
 ## What's only tested
 - The simulator's physics, and that its valves meet the table.
 - That calibration names a valve that gives no drop, or whose eight drops are too early, too late
   or too uneven. A valve with too much jitter can pass by luck, and then only the check above stops
   a drop that's more than 1 mm off. Calibration doesn't measure the recovery time.
-- Reading the command line and the times in a cue file, opening the files, and exiting with 3 when
-  output is lost.
-- That a picture's text in a show is what it would be outside one, apart from its times.
+- Reading the command line and the times in a cue file, opening the files, and exiting with 2 for a
+  bad option or 3 when output is lost.
+- That a series prints the same text for each picture in a show as outside one, but for its times.
 - That `--csv` plays the same triggers, and words its refusals the same, as the show without it.
 - The pictures that `draw` makes, and how many.
 - The rest of the text: braille snapshots, `--schedule`, the headings, the figures for the lags and
