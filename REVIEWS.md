@@ -50,3 +50,37 @@ that's wrong. But the same ticket uses "alone" for a picture by itself, when it 
   `--schedule --braille` as well. The largest picture took up to 2.7 s and 770 MB.
 
 I didn't try a faulty valve, which the command line can't make, or run slow/long_show.sh.
+
+## 2027-01-06, a second review, of 58a3243: no new bug
+
+The code hasn't changed since the review above, and its bug is still there.
+
+### Gaps for the owner to decide
+5. **Near the timer's end, a refusal can name a cue that's refused too.** With the cues `42948.5s`
+   and `42948.6s`, `waterfall draw -n 2 --cues FILE` says that the second "must be at least
+   42949.081s". That cue is then refused as outlasting the timer. README.md promises "the earliest
+   that would do", but here none would. Both refusals are due, so I don't count it as a bug. Should
+   the first also say that the show would then outlast the timer, as the one for `--every` does?
+6. **A jittery valve often passes calibration.** README.md names this gap, so I measured it, by
+   adding jitter to one valve's readings. With 50 µs more than its rating, it passed 392 of 1,000
+   calibrations, with 100 µs more 44, and with 300 µs more none. At the bottom row, 136 µs is 1 mm.
+   The command line can't make such a valve, so this only matters for real ones (see gap 1).
+7. **`draw` can make a blank picture without a warning, if the size is too small for the shape.**
+   `waterfall draw --shape face --valves 300 --rows 2` releases 0 drops, and exits with 0.
+
+### Tried, with no bug found
+- Faulty valves, through a test that I didn't commit, with 1,000 seeds for each fault. A valve that
+  missed any one of its eight drops, or was 3.2 ms or more early or late, was always the one named.
+- 600 random `draw` runs, against `print` of the same pictures as sketches. They mixed sizes, shapes,
+  seeds, recoveries, `--repeat`, `--every` and `--cues`. The text, `--csv`, `--schedule` and braille
+  were the same, byte for byte. Each shape was also drawn at 676 sizes, from 1 by 1 up.
+- A `--csv` list and its skips, sent to a terminal, to non-blocking pipes and sockets, to a reader
+  that stalled for 40 s, and through stops and restarts of the process. No byte was lost. A limit on
+  the file's size gave exit code 3, and slow input was read whole.
+- Options before and after the command, or given twice (the last wins), odd file names, and pictures
+  and cues from pipes. Some 50 ways to write a time meant the same in a cue file as in `--at`, but
+  for the byte-order mark that a cue file may have.
+- Large inputs. A thousand 300 by 128 pictures took about 2 s as plain PBMs or as sketches, and two
+  million tiny ones took 6 s. A 12-hour `--csv` show of 57,000 such large pictures took 95 s, in
+  about 50 MB. 500 MB of junk was refused in under a second as a picture, and in 11 s as cues.
+- slow/long_show.sh printed the right ending. It took 11 minutes beside my other runs.
