@@ -1,9 +1,7 @@
 # Notes
 
 ## Open questions about the spec
-- The `--csv` ticket leaves no room on standard output for skipped pixels, and doesn't say where they
-  go, but SPEC.md has every one reported (rule 3). So with `--csv` they're listed on standard error,
-  and the exit code is still 0. Is that what's wanted?
+None.
 
 ## Rules that must always hold
 1. At each picture's instant, the only drops in the air are that picture's, each within 1 mm of its
@@ -64,5 +62,6 @@
 - `--schedule`, `--braille` and `--quiet` change nothing about it.
 - If the show is refused or a valve is faulty, not even the header is printed.
 - Each picture that skips pixels has its heading and its list of skips on standard error, in a show's
-  words, each time that it's played. Nothing is written there for any other picture.
+  words, each time that it's played. Nothing is written there for any other picture, and the exit
+  code stays 0.
 - If those skips can't be written, the run stops before that picture's lines, and exits with 3.
