@@ -19,6 +19,8 @@ None.
 7. A time that the technician gives is kept exactly, or refused.
 8. A `--csv` list has exactly the triggers and flashes that the same show plays without `--csv`, at
    the same times, and its ticks never go backwards. Standard output has nothing else.
+9. Each seed keeps its valves' true lags from one version to the next, so that saved lists still suit
+   them.
 
 ## Other rules
 - A valve is busy from its trigger until its drop has left, and then for the recovery time.

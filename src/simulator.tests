@@ -96,6 +96,24 @@ test "valves differ, within the datasheet's range" (seed: u64) {
   expect lags.all(lag => 1000 <= lag <= 4000) and lags.any(lag => lag != lags[0])
 }
 
+// A saved trigger list only suits the lags that it was made for, so these must never change.
+test "each seed keeps its valves' true lags, however many valves there are" {
+  (seed, first_lags, total) = each(
+    (0, [2804, 3244, 1309, 2250, 3199], 163_547_676),
+    (1, [3109, 2561, 2722, 2174, 3092], 163_624_222),
+    (7, [3102, 1836, 3519, 3944, 3973], 163_699_908),
+    (4_294_967_298, [2529, 1933, 3673, 2082, 3931], 163_863_440),
+  )
+
+  narrow = Curtain(5, 0, u64(seed))
+  widest = Curtain(rig.max_valves, 0, u64(seed))
+  for valve, lag in first_lags {
+    expect narrow.true_lag(u16(valve)) == lag and widest.true_lag(u16(valve)) == lag
+  }
+
+  expect widest.solenoids.sum(solenoid => Int(solenoid.lag)) == total
+}
+
 // A gentler simulation would let a careless firmware through.
 test "lags and jitter reach both ends of the datasheet's ranges, and go no further" {
   lags = Curtain(30_000, 0, 1).solenoids.map(solenoid => solenoid.lag)
