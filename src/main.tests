@@ -584,6 +584,17 @@ test "with --csv, skipped pixels are reported on standard error" with scenarios 
   })
 }
 
+test "a wider picture in the file doesn't make another skip a pixel" with scenarios {
+  flags = each("", "--show")
+  block = ("#".repeat(19) + "\n").repeat(33)
+  with_tool(() => {
+    for input in [block, block + "\n" + ".".repeat(20)] {
+      lines = run_command("print - -q {flags}", input: input).stdout.lines()
+      expect lines[3].starts_with("Released 627 drops.") and lines[4] == "No pixels skipped."
+    }
+  })
+}
+
 // What follows judges the command by its file and its output alone, and uses none of its code.
 type Pixel = (Int, Int)  // a column and a row
 data Sample { width: Int, height: Int, lit: Set<Pixel> }
