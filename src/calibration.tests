@@ -36,3 +36,14 @@ test "simulated valves are measured to within 55 microseconds" (seed: u64) {
   expect lags.size == 40
   for valve, lag in lags { expect (lag - curtain.true_lag(u16(valve))).abs() <= 55 }
 }
+
+fn measure_simulated(valves: Size, seed: u64) -> List<MeasuredLag> {
+  var curtain = Curtain(valves, 1000, seed)
+  with Controller = edit curtain { measure_lags(valves) }
+}
+
+// The widest picture in a file sets the number of valves, and mustn't change the others' triggers.
+test "a valve measures the same, however many others there are" (seed: u64, few: u8, more: u16) {
+  narrow = measure_simulated(few, seed)
+  expect narrow == measure_simulated(max(Int(few), Int(more)), seed)[..few]
+}

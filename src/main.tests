@@ -881,3 +881,45 @@ test "--csv has just what the same show plays and skips, and never goes backward
     expect listed.stdout.lines()[1..].map(line => number(line.cut(',').0)).is_sorted()
   })
 }
+
+// Returns each picture's triggers, counted back from its instant, and then its list of skips.
+fn plans_in(output: Str, instants: [Int]) -> List<List<Text>> {
+  parts = output.cut_text("\nShow of ").0.split_text("\nPicture ").list()[1..]
+  expect parts.size == instants.size
+  List.filled_by(parts.size, at => {
+    triggers = parts[at].lines()[1..].filter(line => is_trigger(line)).map(line => {
+      words = line.words().list()
+      "{instants[at] - number(words[0].replace(".", ""))}us early: {words[1..].join(" ")}"
+    })
+
+    triggers + [copy parts[at].cut_text(" allowed.\n").1 else panic("there's a summary")]
+  })
+}
+
+test "a picture fires and skips just what it does alone, in any file or show" (
+  seed: u64,
+  pace: Pace?,
+) with scenarios {
+  var rng = random.new(seed)
+  samples = List.filled_by(rng.between(2, 3), _ => random_sample(edit rng))
+  repeats = if pace is none { 1 } else { rng.between(1, 2) }
+  played = List.filled_by(samples.size * repeats, at => samples[at % samples.size])
+  recovery = rng.below(if rng.chance(0.2) { 500_001 } else { 5_000 })
+  var instants = List.filled(played.size, 1_000_000), options = ""
+  if pace is some(chosen) {
+    (paced, times) = random_timing(edit rng, chosen, played, recovery)
+    instants = paced
+    options = "{times} --repeat {repeats}"
+  }
+
+  flags = "--schedule -q --seed {seed} --recovery {recovery}us"
+  with_tool(() => {
+    scenarios.write_file("series", samples.flat_map(sample => sample.written(:sketch)))
+    scenarios.write_file("cues", instants.map(instant => "{instant}us\n").join(""))
+    together = plans_in(run_command("print series {flags} {options}").stdout, instants)
+    for at, sample in played {
+      scenarios.write_file("alone", sample.written(:sketch))
+      expect [together[at]] == plans_in(run_command("print alone {flags}").stdout, [1_000_000])
+    }
+  })
+}
