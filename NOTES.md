@@ -11,7 +11,8 @@ None.
 3. No pixel goes missing in silence. Each pixel of the picture gets one drop or is reported as
    skipped, and a blank pixel gets neither.
 4. A pixel is skipped only if its valve may still be recovering from an earlier drop of the same
-   picture. So a picture skips no pixel in a show that it wouldn't skip alone.
+   picture. With the same seed and recovery, a picture fires the same triggers, counted back from
+   its instant, and skips the same pixels as it does alone, in any file or show.
 5. The firmware knows a valve's lag only from the calibration run, and the snapshot shows where the
    simulated drops are, not where they were meant to be.
 6. A picture or an instant that the curtain can't honor is refused with a reason, before any water

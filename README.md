@@ -7,7 +7,7 @@ each drop must leave, plays that schedule through the curtain, and prints the mi
 Build it with `stet build -o tmp/waterfall`, and put that on your PATH.
 
     $ printf '.##.##.\n#######\n.#####.\n..###..\n...#...\n' | waterfall print -
-    Calibrated 7 valves, with lags from 1.212 to 3.107 ms.
+    Calibrated 7 valves, with lags from 1.217 to 3.122 ms.
 
     Picture 1, 7 by 5, at 1s
     v v v v v v v
@@ -16,7 +16,7 @@ Build it with `stet build -o tmp/waterfall`, and put that on your PATH.
       O O O O O
         O O O
           O
-    Released 20 drops. Worst error 0.13 mm, of 1 mm allowed.
+    Released 20 drops. Worst error 0.12 mm, of 1 mm allowed.
     No pixels skipped.
 
 `print FILE` reads sketches like that one, with an empty line between pictures, or PBM images (P1 or
@@ -58,8 +58,8 @@ simulated curtain, but standard output is just a list that the curtain's control
 
     $ printf '#.#\n.#.\n' | waterfall print - --csv
     tick,event,valve
-    78565,fire,1
-    79497,fire,0
+    78567,fire,1
+    79495,fire,0
     79535,fire,2
     100000,flash,
 
@@ -85,7 +85,8 @@ and the exit code is 3.
 | Accuracy | Every drop is within **1 mm** of its pixel |
 
 Low rows leave the valves closer together in time, so with the default valves, pixels may be skipped
-from about row 30 down.
+from about row 30 down. With the same `--seed` and `--recovery`, a picture fires the same triggers,
+counted back from its instant, and skips the same pixels, whatever else is in its file or its show.
 
 The firmware (src/firmware.stet, with calibration, schedule and timing) works in whole
 numbers, and reaches the curtain only through the `Controller` port in src/rig.stet.
@@ -111,8 +112,6 @@ simulator's times can't overflow, however long the show.
   whatever the jitter does.
 - Each lit pixel is scheduled or skipped, just once, and no other pixel is. A pixel is skipped only
   if its valve may still be recovering from an earlier drop of the same picture, in a show too.
-  That doesn't mean that a picture always skips the same pixels: with a wider picture in its file,
-  it can skip some that it doesn't skip alone (see REVIEWS.md).
 - The controller is sent exactly the scheduled triggers, in order of time, and then one flash at the
   instant. An instant that's accepted leaves time for all of them.
 - No valve is triggered before it has recovered, whether in calibration, within a picture or between
@@ -172,6 +171,7 @@ drops are checked.
   a drop that's more than 1 mm off. Calibration doesn't measure the recovery time.
 - Reading the command line and the times in a cue file, opening the files, and exiting with 2 for a
   bad option or 3 when output is lost.
+- That a picture fires and skips just what it does alone, and that each seed keeps its true lags.
 - That a series prints the same text for each picture in a show as outside one, but for its times.
 - That `--csv` plays the same triggers, and words its refusals the same, as the show without it.
 - The pictures that `draw` makes, and how many.
@@ -179,8 +179,8 @@ drops are checked.
   the worst error, a show's last line, and the reasons for refusals.
 
 Random files in each format are run through the command, and the output is read back and compared
-with their pixels. Random shows are compared with times that are worked out separately, and with the
-same pictures outside a show, and their `--csv` lists are compared with their `--schedule`. The
-scheduler is also compared with a plain version, and on short columns with a search for a choice
-that skips fewer pixels. slow/long_show.sh, which is run by hand, shows 215 million pictures, each
-on its own timer.
+with their pixels. Random shows are compared with times that are worked out separately, with the
+same pictures outside a show and with each of them alone, and their `--csv` lists are compared with
+their `--schedule`. The scheduler is also compared with a plain version, and on short columns with a
+search for a choice that skips fewer pixels. slow/long_show.sh, which is run by hand, shows 215
+million pictures, each on its own timer.

@@ -16,14 +16,14 @@ test "prints a picture's snapshot" with scenarios {
   with_tool(() => {
     expect run_command("print arrow") == CommandResult {
       stdout: """
-        Calibrated 3 valves, with lags from 2.562 to 3.107 ms.
+        Calibrated 3 valves, with lags from 2.542 to 3.122 ms.
 
         Picture 1, 3 by 3, at 1s
         v v v
           O
         O O O
           O
-        Released 5 drops. Worst error 0.11 mm, of 1 mm allowed.
+        Released 5 drops. Worst error 0.10 mm, of 1 mm allowed.
         No pixels skipped.
 
         """,
@@ -95,8 +95,8 @@ test "--schedule lists each trigger, early by its fall and its valve's lag" with
   with_tool(() => {
     expect run_command("print - --schedule --at 2s", input: "#\n#\n").stdout.lines()[3..6] == [
       "   time ms  valve  row  lag ms",
-      "  1785.110      0    1   3.102",
-      "  1794.970      0    0   3.102",
+      "  1785.090      0    1   3.122",
+      "  1794.950      0    0   3.122",
     ]
   })
 }
@@ -202,27 +202,27 @@ test "a show's pictures share a timer, and its totals come last" with scenarios 
   with_tool(() => {
     expect run_command("print - --show --schedule", input: "#.#\n.#.\n\n###\n") == CommandResult {
       stdout: """
-        Calibrated 3 valves, with lags from 2.562 to 3.107 ms.
+        Calibrated 3 valves, with lags from 2.542 to 3.122 ms.
 
         Picture 1, 3 by 2, at 1s
            time ms  valve  row  lag ms
-           785.650      1    1   2.562
-           794.970      0    0   3.107
-           795.350      2    0   2.727
+           785.670      1    1   2.542
+           794.950      0    0   3.122
+           795.350      2    0   2.722
         v v v
         O   O
           O
-        Released 3 drops. Worst error 0.10 mm, of 1 mm allowed.
+        Released 3 drops. Worst error 0.07 mm, of 1 mm allowed.
         No pixels skipped.
 
         Picture 2, 3 by 1, at 1.581s
            time ms  valve  row  lag ms
-          1375.970      0    0   3.107
-          1376.350      2    0   2.727
-          1376.510      1    0   2.562
+          1375.950      0    0   3.122
+          1376.350      2    0   2.722
+          1376.530      1    0   2.542
         v v v
         O O O
-        Released 3 drops. Worst error 0.08 mm, of 1 mm allowed.
+        Released 3 drops. Worst error 0.10 mm, of 1 mm allowed.
         No pixels skipped.
 
         Show of 2 pictures: 6 drops, 0 pixels skipped. The curtain is empty at 2.162s.
@@ -239,28 +239,28 @@ test "a show's first instant need only suit its first picture" with scenarios {
     expect run_command("print - --show --at 205.98ms --schedule -q", input: "##\n\n{tall}\n.#\n")
       == CommandResult {
         stdout: """
-          Calibrated 2 valves, with lags from 2.567 to 3.107 ms.
+          Calibrated 2 valves, with lags from 2.542 to 3.122 ms.
 
           Picture 1, 2 by 1, at 205.98ms
              time ms  valve  row  lag ms
-               0.950      0    0   3.107
-               1.490      1    0   2.567
-          Released 2 drops. Worst error 0.09 mm, of 1 mm allowed.
+               0.930      0    0   3.122
+               1.510      1    0   2.542
+          Released 2 drops. Worst error 0.07 mm, of 1 mm allowed.
           No pixels skipped.
 
           Picture 2, 2 by 128, at 957.44ms
              time ms  valve  row  lag ms
-             206.930      0  127   3.107
-             207.470      1  127   2.567
-             752.410      0    0   3.107
-          Released 3 drops. Worst error 0.03 mm, of 1 mm allowed.
+             206.910      0  127   3.122
+             207.490      1  127   2.542
+             752.390      0    0   3.122
+          Released 3 drops. Worst error 0.35 mm, of 1 mm allowed.
           Skipped 1 pixel while valves recovered:
             row 126: column 0
 
           Picture 3, 2 by 1, at 1.53844s
              time ms  valve  row  lag ms
-            1333.950      1    0   2.567
-          Released 1 drop. Worst error 0.03 mm, of 1 mm allowed.
+            1333.970      1    0   2.542
+          Released 1 drop. Worst error 0.05 mm, of 1 mm allowed.
           No pixels skipped.
 
           Show of 3 pictures: 6 drops, 1 pixel skipped. The curtain is empty at 2.11944s.
@@ -278,18 +278,18 @@ test "a long recovery lengthens a show's gaps" with scenarios {
     )
       == CommandResult {
         stdout: """
-          Calibrated 1 valve, with lags from 3.102 to 3.102 ms.
+          Calibrated 1 valve, with lags from 3.122 to 3.122 ms.
 
           Picture 1, 1 by 1, at 1s
              time ms  valve  row  lag ms
-             794.970      0    0   3.102
-          Released 1 drop. Worst error 0.02 mm, of 1 mm allowed.
+             794.950      0    0   3.122
+          Released 1 drop. Worst error 0.07 mm, of 1 mm allowed.
           No pixels skipped.
 
           Picture 2, 1 by 27, at 1.68719s
              time ms  valve  row  lag ms
-            1300.960      0   26   3.102
-          Released 1 drop. Worst error 0.20 mm, of 1 mm allowed.
+            1300.940      0   26   3.122
+          Released 1 drop. Worst error 0.01 mm, of 1 mm allowed.
           Skipped 1 pixel while valves recovered:
             row 0: column 0
 
@@ -338,32 +338,32 @@ test "--every sets one gap, and --repeat numbers the pictures on" with scenarios
     expect run_command("print - --every 2s --repeat 2 --at 500ms", input: "#.#\n.#.\n\n###\n")
       == CommandResult {
         stdout: """
-          Calibrated 3 valves, with lags from 2.562 to 3.107 ms.
+          Calibrated 3 valves, with lags from 2.542 to 3.122 ms.
 
           Picture 1, 3 by 2, at 500ms
           v v v
           O   O
             O
-          Released 3 drops. Worst error 0.10 mm, of 1 mm allowed.
+          Released 3 drops. Worst error 0.07 mm, of 1 mm allowed.
           No pixels skipped.
 
           Picture 2, 3 by 1, at 2.5s
           v v v
           O O O
-          Released 3 drops. Worst error 0.08 mm, of 1 mm allowed.
+          Released 3 drops. Worst error 0.10 mm, of 1 mm allowed.
           No pixels skipped.
 
           Picture 3, 3 by 2, at 4.5s
           v v v
           O   O
             O
-          Released 3 drops. Worst error 0.05 mm, of 1 mm allowed.
+          Released 3 drops. Worst error 0.06 mm, of 1 mm allowed.
           No pixels skipped.
 
           Picture 4, 3 by 1, at 6.5s
           v v v
           O O O
-          Released 3 drops. Worst error 0.07 mm, of 1 mm allowed.
+          Released 3 drops. Worst error 0.10 mm, of 1 mm allowed.
           No pixels skipped.
 
           Show of 4 pictures: 12 drops, 0 pixels skipped. The curtain is empty at 7.081s.
@@ -399,18 +399,18 @@ test "--cues gives every instant" with scenarios {
     expect run_command("print - --cues music.txt -q", input: "#.#\n.#.\n\n###\n\n#\n")
       == CommandResult {
         stdout: """
-          Calibrated 3 valves, with lags from 2.562 to 3.107 ms.
+          Calibrated 3 valves, with lags from 2.542 to 3.122 ms.
 
           Picture 1, 3 by 2, at 300ms
-          Released 3 drops. Worst error 0.10 mm, of 1 mm allowed.
+          Released 3 drops. Worst error 0.07 mm, of 1 mm allowed.
           No pixels skipped.
 
           Picture 2, 3 by 1, at 881ms
-          Released 3 drops. Worst error 0.08 mm, of 1 mm allowed.
+          Released 3 drops. Worst error 0.10 mm, of 1 mm allowed.
           No pixels skipped.
 
           Picture 3, 1 by 1, at 90s
-          Released 1 drop. Worst error 0.01 mm, of 1 mm allowed.
+          Released 1 drop. Worst error 0.00 mm, of 1 mm allowed.
           No pixels skipped.
 
           Show of 3 pictures: 7 drops, 0 pixels skipped. The curtain is empty at 90.581s.
@@ -463,17 +463,17 @@ fn listing(lines: [Str]) -> CommandResult {
 test "--csv lists each picture's triggers and then its flash" with scenarios {
   with_tool(() => {
     expect run_command("print - --csv", input: "#.#\n.#.\n")
-      == listing(["78565,fire,1", "79497,fire,0", "79535,fire,2", "100000,flash,"])
+      == listing(["78567,fire,1", "79495,fire,0", "79535,fire,2", "100000,flash,"])
     expect run_command("print - --csv", input: "#.#\n.#.\n\n...\n\n##\n") == CommandResult {
       stdout: """
         tick,event,valve
-        78565,fire,1
-        79497,fire,0
+        78567,fire,1
+        79495,fire,0
         79535,fire,2
         100000,flash,
         158100,flash,
-        195697,fire,0
-        195751,fire,1
+        195695,fire,0
+        195753,fire,1
         216200,flash,
 
         """,
@@ -491,16 +491,16 @@ test "--csv follows --at, --every, --repeat and --seed" with scenarios {
         stdout: """
           tick,event,valve
           28511,fire,0
-          28638,fire,1
+          28637,fire,1
           29497,fire,0
           50000,flash,
-          229624,fire,1
+          229623,fire,1
           250000,flash,
           428511,fire,0
-          428638,fire,1
+          428637,fire,1
           429497,fire,0
           450000,flash,
-          629624,fire,1
+          629623,fire,1
           650000,flash,
 
           """,
@@ -512,7 +512,7 @@ test "--csv follows --cues, to both ends of the timer" with scenarios {
   with_tool(() => {
     scenarios.write_file("music.txt", "205.98ms\n42948.67295s\n")
     expect run_command("print - --csv --cues music.txt", input: "#\n\n#\n")
-      == listing(["95,fire,0", "20598,flash,", "4294846792,fire,0", "4294867295,flash,"])
+      == listing(["93,fire,0", "20598,flash,", "4294846790,fire,0", "4294867295,flash,"])
   })
 }
 
@@ -521,7 +521,7 @@ test "--csv follows --recovery" with scenarios {
     expect run_command(
       "print - --csv --recovery 500ms --repeat 2",
       input: "#\n" + ".\n".repeat(100),
-    ) == listing(["79497,fire,0", "100000,flash,", "176874,fire,0", "197377,flash,"])
+    ) == listing(["79495,fire,0", "100000,flash,", "176872,fire,0", "197377,flash,"])
   })
 }
 
@@ -529,7 +529,7 @@ test "--schedule, --braille and --quiet change nothing about --csv" with scenari
   flags = each("", "--schedule", "--braille", "-q", "--schedule --braille -q")
   with_tool(() => {
     expect run_command("draw --csv --shape heart --valves 3 --rows 2 {flags}")
-      == listing(["78565,fire,1", "79551,fire,1", "100000,flash,"])
+      == listing(["78567,fire,1", "79553,fire,1", "100000,flash,"])
   })
 }
 
@@ -563,14 +563,14 @@ test "with --csv, skipped pixels are reported on standard error" with scenarios 
       == CommandResult {
         stdout: """
           tick,event,valve
-          95,fire,0
-          149,fire,1
+          93,fire,0
+          151,fire,1
           20598,flash,
-          20693,fire,0
-          20747,fire,1
-          75241,fire,0
+          20691,fire,0
+          20749,fire,1
+          75239,fire,0
           95744,flash,
-          133395,fire,1
+          133397,fire,1
           153844,flash,
 
           """,
@@ -584,13 +584,18 @@ test "with --csv, skipped pixels are reported on standard error" with scenarios 
   })
 }
 
-test "a wider picture in the file doesn't make another skip a pixel" with scenarios {
+// Row 31 of column 11 is on the border: a few microseconds in its measured lag decide it.
+test "a wider picture in the file doesn't change what another skips" with scenarios {
   flags = each("", "--show")
   block = ("#".repeat(19) + "\n").repeat(33)
   with_tool(() => {
     for input in [block, block + "\n" + ".".repeat(20)] {
       lines = run_command("print - -q {flags}", input: input).stdout.lines()
-      expect lines[3].starts_with("Released 627 drops.") and lines[4] == "No pixels skipped."
+      expect lines[3..6] == [
+        "Released 626 drops. Worst error 0.24 mm, of 1 mm allowed.",
+        "Skipped 1 pixel while valves recovered:",
+        "  row 31: column 11",
+      ]
     }
   })
 }

@@ -3,6 +3,7 @@
 must only panic explicitly
 
 import random
+import splitmix
 import ./rig { Controller, Recovery, Tick, Valve, tick_micros }
 
 // A drop as the strobe shows it, with its depth in millimeters.
@@ -17,14 +18,23 @@ type ReleaseTime = Int where -micros_to_pool < it <= timer_end + rig.max_lag + r
 // So a valve has recovered by the time that its drop is forgotten.
 claim micros_to_pool >= rig.max_recovery
 
-type Lag = Int where rig.min_lag <= it <= rig.max_lag
+type Lag = u16 where rig.min_lag <= it <= rig.max_lag
 type Drop { valve: Valve, released: ReleaseTime }
-type Solenoid { lag: Lag, last_release: ReleaseTime? = none }
+
+// Each valve draws its own jitter, from its `noise`. With one generator for all, a valve's
+// calibration, and so a picture's triggers and skips, would depend on how many valves there are.
+// Keep this small: a whole `random.Rng` for each valve slows the widest curtain by a tenth.
+type Solenoid { lag: Lag, noise: u32, last_release: ReleaseTime? = none }
+
+fn Solenoid.next_jitter(edit self) -> Int {
+  @noise = @noise +% 1
+  fraction = Int(splitmix.mix(@noise) >> 32)  // out of 2^32
+  ((fraction * (2 * rig.jitter + 1)) >> 32) - rig.jitter
+}
 
 pub type Curtain {
   solenoids: List<Solenoid>,
   pub readonly recovery: Recovery,
-  rng: random.Rng,
   now: TimerTime = 0,
   drops: List<Drop> = [],
 
@@ -39,9 +49,13 @@ pub type Curtain {
 pub fn Curtain.new(valves: Size, recovery: Recovery, seed: u64) -> Curtain {
   claim result.recovery == recovery
 
-  var rng = random.new(seed)
-  solenoids = List.filled_by(valves, _ => Solenoid { lag: rng.between(rig.min_lag, rig.max_lag) })
-  Curtain { solenoids, recovery, rng }
+  var lags = random.new(seed), noises = random.stream(seed, 1)
+  solenoids = List.filled_by(valves, _ => {
+    lag = u16(lags.between(rig.min_lag, rig.max_lag))
+    Solenoid { lag, noise: u32.wrap(noises.next()) }
+  })
+
+  Curtain { solenoids, recovery }
 }
 
 // This is for judging a calibration. The firmware only has the port, and so can't call it.
@@ -96,7 +110,7 @@ pub Curtain is Controller {
       panic("a valve was fired before it had recovered")
     }
 
-    released = @now + solenoid.lag + @rng.between(-rig.jitter, rig.jitter)
+    released = @now + solenoid.lag + solenoid.next_jitter()
     if replace(edit solenoid.last_release, released) is none { @fired_valves.push(valve) }
     @drops.push(Drop { valve, released })
   }

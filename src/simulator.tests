@@ -2,7 +2,7 @@ import sim
 import tasks
 
 fn curtain_with_lag(lag: Lag) -> Curtain {
-  Curtain { solenoids: [Solenoid { lag }], recovery: 1000, rng: random.new(1) }
+  Curtain { solenoids: [Solenoid { lag, noise: 1 }], recovery: 1000 }
 }
 
 // Fires a valve whose lag is 2 ms, and again at this tick.
@@ -123,4 +123,17 @@ test "lags and jitter reach both ends of the datasheet's ranges, and go no furth
   for shot in 0..2000 { curtain.fire(0, u32(shot * 1000)) }
   delays = List.filled_by(2000, shot => curtain.drops[shot].released - shot * 10_000)
   expect delays.min() == 1950 and delays.max() == 2050
+}
+
+// Otherwise calibration would be off by the same amount for every valve, or for every seed.
+test "each valve of each seed has its own jitter" {
+  var sequences = Set<List<Int>>()
+  for seed in 0..10 {
+    var curtain = Curtain(100, 0, u64(seed))
+    for edit solenoid in curtain.solenoids {
+      sequences.add(List.filled_by(8, _ => solenoid.next_jitter()))
+    }
+  }
+
+  expect sequences.size == 1000
 }
