@@ -198,6 +198,28 @@ test "each fault in a file is explained" with scenarios {
   })
 }
 
+test "a sketch after a plain PBM is refused, though it looks like comments" with scenarios {
+  (input, number) = each(
+    ("P1 1 1 1\n\n#.#\n###\n", 2),
+    ("P1 1 1 1\n\n#.#\n.##\n", 2),
+    ("P1 2 1 10#.\n", 2),
+    ("P1 1 1 0\r\nP1 2 1 0 0\r\n# the next is a sketch\r\n# \r\nP1 1 1 0\r\n", 3),
+  )
+
+  flags = each("", "--csv")
+  with_tool(() => {
+    expect run_command("print - {flags}", input: input)
+      == refusal("picture {number}: a PBM header needs P1 or P4, a width and a height")
+  })
+}
+
+test "a plain PBM may have any comment before its last pixel, and others after" with scenarios {
+  input = "P1\n#\n2 2\n####\n0 0\n#.#\n0 0\n# made by hand\n# . #\nP1 1 1 0 #...end\n"
+  with_tool(() => {
+    expect run_command("print - --csv", input: input) == listing(["100000,flash,", "158100,flash,"])
+  })
+}
+
 test "a show's pictures share a timer, and its totals come last" with scenarios {
   with_tool(() => {
     expect run_command("print - --show --schedule", input: "#.#\n.#.\n\n###\n") == CommandResult {
