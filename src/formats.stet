@@ -126,10 +126,47 @@ pub spec fn shows_pixels(picture: Bitmap, input: [u8], header: Header) -> Bool {
     }
 }
 
+// Whether a comment starts here that has nothing but # and ., apart from trailing blanks.
+pub spec fn is_sketch_comment(input: [u8], at: Int) -> Bool {
+  input.get(at) == '#' and every byte in input[at..comment_end(input, at)].trim_end() {
+    byte == '#' or byte == '.'
+  }
+}
+
+// Where the blanks and comments after a plain PBM end. One that could be a sketch isn't among them.
+pub spec fn trailer_end(input: [u8], at: Int) -> Int {
+  decreases max(input.size - at, 0)
+  claim at <= result and (result == at or result <= input.size)
+
+  if is_sketch_comment(input, at) { return at }
+  end = comment_end(input, at)
+  if input.get(end) is some(byte) and byte.is_space() { trailer_end(input, end + 1) } else { end }
+}
+
+// Whether these bytes are a whole line, which would be a row in a sketch.
+spec fn is_sketch_row(input: [u8], start: Int, end: Int) -> Bool {
+  0 < start < end <= input.size
+    and input[start - 1] == '\n'
+    and (end == input.size or input[end] == '\n')
+    and not input[start..end].trim_end().is_empty()
+    and every byte in input[start..end].trim_end() { byte == '#' or byte == '.' }
+}
+
+// So no row of a sketch is passed over.
+pub proof fn trailer_has_no_sketch(input: [u8], at: Int, start: Int, end: Int) {
+  require 0 <= at <= start, is_sketch_row(input, start, end)
+  decreases start - at
+  claim trailer_end(input, at) <= start
+
+  if comment_end(input, at) < start {
+    trailer_has_no_sketch(input, comment_end(input, at) + 1, start, end)
+  }
+}
+
 // Where the next PBM starts, or else the file ends.
 pub spec fn pixels_end(input: [u8], header: Header) -> Int {
   if not header.is_raw {
-    return token_start(input, digits_end(input, header.end, header.width * header.height))
+    return trailer_end(input, digits_end(input, header.end, header.width * header.height))
   }
 
   end = raw_end(input, header)

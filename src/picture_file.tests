@@ -114,6 +114,32 @@ test "a raw PBM is read as it was meant, or refused, whatever surrounds its pixe
   expect pictures == List.filled(copies, Bitmap.of_bits(8, pixels.size, pixels))
 }
 
+// Whole PBMs, the plain ones with comments that could be a sketch's rows before their last pixel.
+const pbms: List<Text> = ["P1 1 1 1", "P1#\n2 1\n##\n0 #.\n1", "P1 1 1 0 # by hand\n", "P4 8 1 a"]
+
+test "a sketch after any PBMs is refused, whatever comes before and after it" (seed: u64) {
+  var rng = random.new(seed)
+  count = rng.between(1, 3)
+  var before = ""
+  for _ in 0..count {
+    pbm = pbms[rng.below(pbms.size)]
+    comments: [Str] = if pbm.starts_with("P1") { ["# c\n", "#. #\r", "##!\r\n"] } else { [" "] }
+    before.add(pbm + some_of(edit rng, [" ", "\n", "\r\n"], 2) + some_of(edit rng, comments, 2))
+  }
+
+  var sketch = ""
+  for row in 0..rng.between(1, 3) {
+    if row > 0 { sketch.push('\n') }
+    sketch.add(if rng.chance(0.8) { "#" } else { "." })
+    sketch.add(some_of(edit rng, ["#", "."], 3) + some_of(edit rng, [" ", "\t", "\r", "\u{c}"], 2))
+  }
+
+  after = each("", "\n", "\n# c\n", "\nP1 1 1 1")
+  expect parse(before).size == count and parse(sketch).size == 1
+  expect parse(before + sketch + after) fails BadPicture { number, problem: :bad_header }
+    and number == count + 1
+}
+
 test "damaged input is read or refused, and never panics" (position: u8, new_byte: u8?) {
   var input = copy each("P1\n#c\n3 2\n101\n010\nP4 9 2\nabcd\n", "#.#\n.#\n\n##\n").bytes
   index = Int(position) % input.size
