@@ -22,6 +22,7 @@ None.
    the same times, and its ticks never go backwards. Standard output has nothing else.
 9. Each seed keeps its valves' true lags from one version to the next, so that saved lists still suit
    them.
+10. A sketch after a whole PBM is never dropped in silence.
 
 ## Other rules
 - A valve is busy from its trigger until its drop has left, and then for the recovery time.
@@ -36,7 +37,8 @@ None.
 - The curtain has as many valves as the widest picture, and narrower ones use the leftmost valves.
 - A sketch's short lines are filled out with gaps. Any character but `#`, `.` and trailing blanks is
   refused, even a byte-order mark. A line of blanks counts as empty, and so ends the picture.
-- In a PBM, black pixels are the drops. Only blanks, comments and more PBMs may follow a plain one.
+- In a PBM, black pixels are the drops. Only blanks, more PBMs and comments that couldn't be a
+  sketch's rows may follow a plain one. A comment ends at a CR or an LF.
 - Only blanks may follow a raw PBM's pixels, since a comment there could be pixels that its header
   didn't count. They're ignored, even if they were meant as pixels. If its first byte of pixels looks
   like a blank or a `#`, as when the header ends with CR LF, not even blanks may follow, since the

@@ -32,6 +32,12 @@ The last takes under a second. The exit code is 0 even if pixels were skipped, 1
 finds a faulty valve, 2 for a picture, a cue or an option that's refused, and 3 if the output was
 lost. A closed pipe, as after `| head`, ends it quietly with 141.
 
+A file can't mix sketches and PBMs. So after a plain PBM's last pixel, and before the next PBM or
+the file's end, a comment that has nothing but `#` and `.`, apart from trailing blanks, is refused
+as the next picture's header. That goes for a bare `#` and a rule of `#####` too. Other comments
+there are allowed, as is any comment in a header or among the pixels. A comment runs to the end of
+its line, so end that line before you join another file to it.
+
 ## Shows
 By default each picture gets a restarted timer. With `--show`, the timer starts once after
 calibration, all the pictures are played on it, and a last line sums them up.
@@ -99,8 +105,9 @@ simulator's times can't overflow, however long the show.
 **From the file to the pictures**
 - Each picture has just the size and the pixels that the file gives it, as a sketch or in either
   kind of PBM. No picture is left out, and a file's contents are only refused if they're malformed
-  or don't fit the curtain. src/formats.stet says what a file means. After a plain PBM, a line that
-  starts with `#` is a comment, even if it was meant as a sketch.
+  or don't fit the curtain. src/formats.stet says what a file means.
+- After a plain PBM's last pixel, no line that could be a row of a sketch is passed over as a
+  comment, up to the next PBM's header.
 - Blanks after a raw PBM's last row are ignored, even if they were meant as pixels. But if its first
   byte of pixels looks like a blank or a `#`, no blanks may follow, since the picture could then
   start in two places.

@@ -128,9 +128,8 @@ pub spec fn shows_pixels(picture: Bitmap, input: [u8], header: Header) -> Bool {
 
 // Whether a comment starts here that has nothing but # and ., apart from trailing blanks.
 pub spec fn is_sketch_comment(input: [u8], at: Int) -> Bool {
-  input.get(at) == '#' and every byte in input[at..comment_end(input, at)].trim_end() {
-    byte == '#' or byte == '.'
-  }
+  input.get(at) == '#'
+    and every byte in input[at..comment_end(input, at)].trim_end() { byte == '#' or byte == '.' }
 }
 
 // Where the blanks and comments after a plain PBM end. One that could be a sketch isn't among them.

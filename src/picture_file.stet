@@ -105,12 +105,14 @@ fn read_sketch(lines: [[u8]], first_line: Int) -> Bitmap {
   claim if succeeds { formats.shows_sketch(result, lines) }
 
   for row, line in lines {
-    if not line.all(c => c is '#' | '.') { fail Problem.bad_character(first_line + row) }
+    if not has_only_pixels(line) { fail Problem.bad_character(first_line + row) }
   }
 
   (width, height) = checked_size(lines.map(line => line.size).max() else 0, lines.size)
   Bitmap.drawn_by(width, height, (column, row) => lines[row].get(column) == '#')
 }
+
+fn has_only_pixels(line: [u8]) -> Bool { line.all(c => c is '#' | '.') }
 
 const digits = ascii_set("0123456789")
 const blanks = ascii_set_where(byte => byte.is_space())
@@ -190,7 +192,7 @@ fn PbmReader.read_plain(edit self, width: Width, height: Height) -> Bitmap {
     @at += 1
   }
 
-  @skip_blanks()
+  @skip_trailer()
   Bitmap.drawn_by(width, height, (column, row) => pixels[row * width + column])
 }
 
@@ -224,6 +226,24 @@ fn PbmReader.skip_blanks(edit self) {
 
   loop {
     @skip_comment()
+    if not (@input.get(@at) is some(byte) and byte.is_space()) { return }
+    @at += 1
+  }
+}
+
+// Skips what follows a plain PBM's pixels, but stops at a comment that could be a row of a sketch,
+// which is then refused as the next picture's header.
+fn PbmReader.skip_trailer(edit self) {
+  claim @input == old @input, @at == formats.trailer_end(@input, old @at)
+
+  loop {
+    start = @at
+    @skip_comment()
+    if start < @at and has_only_pixels(@input[start..@at].trim_end()) {
+      @at = start
+      return
+    }
+
     if not (@input.get(@at) is some(byte) and byte.is_space()) { return }
     @at += 1
   }
