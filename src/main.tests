@@ -463,6 +463,24 @@ test "each fault in a show's cues is explained" with scenarios {
   })
 }
 
+test "an early cue's refusal says if the show would then outlast the timer" with scenarios {
+  early = "the cue for picture 2 is too early: it must be at least"
+  (command, cues, reason) = each(
+    ("draw -n 2", "42948.5s\n42948.6s\n", "{early} 42949.081s, and then {outlasts_timer}"),
+    (
+      "print - --repeat 3",
+      "42947.51096s\n42947.6s\n42948.6s\n",
+      "{early} 42948.09196s, and then {outlasts_timer}",
+    ),
+    ("print - --repeat 3", "42947.51095s\n42947.6s\n42948.6s\n", "{early} 42948.09195s"),
+  )
+
+  with_tool(() => {
+    scenarios.write_file("music.txt", cues)
+    expect run_command("{command} --cues music.txt", input: "#\n") == refusal(reason)
+  })
+}
+
 test "--cues counts the repeats, needs its file, and goes with no other time" with scenarios {
   with_tool(() => {
     scenarios.write_file("cues", "1s\n5s\n")
