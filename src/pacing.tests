@@ -50,3 +50,38 @@ test "each cue has to suit its own picture, and the first that doesn't is named"
   expect check_cues(lineup, [20_598, 95_744, 95_744, 0]) fails :early_cue(3, 153_844)
   expect check_cues(lineup, [20_598, 95_744, 153_844, 0]) fails :early_cue(4, 228_990)
 }
+
+// Follows a refusal's advice, and puts each later picture as early as it can be.
+fn retimed(lineup: Lineup, cues: [Instant], picture: Int, earliest: Int) -> List<Int> {
+  var times = cues[..picture - 1].map(cue => Int(cue)) + [earliest]
+  for index in picture..cues.size {
+    times.push(times[index - 1] + firmware.least_gap(lineup.height(index), lineup.recovery))
+  }
+
+  times
+}
+
+test "a refusal names a cue that can be played, or else says that the show outlasts the timer" (
+  first_height: Height,
+  other_heights: List<Height>,
+  recovery: Recovery,
+  position: u8,
+) {
+  lineup = lineup_of([first_height] + other_heights, repeats: each(2, 3), recovery: recovery)
+  packed = closest(lineup, 100_000)
+  early = 1 + Int(position) % (packed.size - 1)
+
+  // The cues before the early one leave the rest this many ticks to spare.
+  spare = each(-50_000, -1, 0, 1, 50_000)
+  shift = latest_instant - packed[packed.size - 1] - spare
+  cues = List.filled_by<Instant>(packed.size, at => packed[min(at, early - 1)] + shift)
+  check_cues(lineup, cues) catch problem {
+    :early_cue(picture, earliest) = problem else panic("a cue is early")
+    advised = retimed(lineup, cues, picture, earliest).filter_map(time => Instant.of(time))
+    expect "{problem}".contains("outlasts") == (advised.size < cues.size)
+    if advised.size == cues.size { check_cues(lineup, advised) }
+    return
+  }
+
+  panic("two pictures share an instant")
+}
