@@ -55,6 +55,9 @@ None.
 - A repeat plays the same pictures, but its drops have fresh jitter, so its worst errors may differ.
 - An `--every` that's too short is refused with the least that suits every gap, and the refusal says
   if the show would then outlast the timer. A show of one picture accepts any whole number of ticks.
+- An early cue's refusal says that the show would then outlast the timer just when the time that it
+  names, plus the least gap before each later picture played, is past the last instant. The later
+  cues that were given don't count.
 - No instant may be later than 42948.67295s. A show that goes past that is refused as outlasting
   the timer, but an `--at` past it is refused as an option, in the same words as outside a show.
 - A cue file's faults are looked for in this order: a line that `--at` wouldn't accept, the number

@@ -55,8 +55,9 @@ calibration, all the pictures are played on it, and a last line sums them up.
 The last three imply `--show`. The least gap before a picture is the greater of 581 ms, in which a
 top row reaches the pool, and the earliest `--at` that the picture allows alone (205.98 ms for one
 row, 751.46 ms for 128) plus however much `--recovery` is above 200 ms. A time that's too early is
-refused with the earliest that would do, and so is never moved. A show that outlasts the timer, at
-almost 12 hours, is refused too.
+refused with the earliest that it could be, and so is never moved. A show that outlasts the timer,
+at almost 12 hours, is refused too. The refusal of an `--every` or a cue says if the show would
+outlast the timer even with the time that it names, but that of an `--at` doesn't.
 
 ## A list for the controller
 `--csv` implies `--show` and goes with any of its timings. The show still plays through the
@@ -157,7 +158,8 @@ recovered.
   that's too short, an instant past the timer's end, or cues that can't be read or are too few or
   too many. `draw` has the same checks, but that it gives them its true size is only tested.
 - When `--every` is too short, the program works out the least that suits every gap. When cues are
-  too early, it finds the first of them, and the earliest time that it could have.
+  too early, it finds the first of them, the earliest time that it could have, and whether the show
+  would then outlast the timer, with each later picture after its least gap.
 - Once the options are accepted, a refusal exits with 2, and a faulty valve with 1. Neither shows a
   picture, or prints anything on standard output.
 

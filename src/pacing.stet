@@ -37,12 +37,17 @@ spec fn Lineup.closest_instant(self, first: Int, index: Int) -> Int {
   if 0 < index <= 1 << 56 { @closest_instant(first, index - 1) + @gap_before(index) } else { first }
 }
 
+// The sum of the least gaps before the pictures at these indexes.
+spec fn Lineup.total_gap(self, from: Size, to: Size) -> Int {
+  if from < to { @total_gap(from, to - 1) + @gap_before(to - 1) } else { 0 }
+}
+
 // Times are in ticks, and pictures are counted from 1.
 pub type Problem =
   | outlasts_timer
   | gap_too_short(least: Int, would_outlast: Bool)
   | wrong_cue_count(cues: Int, pictures: i128)
-  | early_cue(picture: Int, earliest: Int)
+  | early_cue(picture: Int, earliest: Int, would_outlast: Bool)
 
 pub const outlasting =
   "the show outlasts the timer, whose last instant is {rig.duration(latest_instant)}"
@@ -57,8 +62,11 @@ pub Problem is Shown {
       }
       :wrong_cue_count(cues, pictures) =>
         "--cues needs a time for each picture: it has {cues}, and the show has {pictures}"
-      :early_cue(picture, earliest) =>
-        "the cue for picture {picture} is too early: it must be at least {rig.duration(earliest)}"
+      :early_cue(picture, earliest, would_outlast) => {
+        advice =
+          "the cue for picture {picture} is too early: it must be at least {rig.duration(earliest)}"
+        if would_outlast { "{advice}, and then {outlasting}" } else { advice }
+      }
     }
   }
 }
@@ -147,16 +155,30 @@ pub fn check_cues(lineup: Lineup, cues: [Instant]) {
   claim succeeds == lineup.allows(cues)
 
   // A refusal names the first cue that's too early, and the earliest that it could be.
-  claim if fails :early_cue(picture, earliest) {
+  claim if fails :early_cue(picture, earliest, _) {
     1 <= picture <= cues.size
       and cues[picture - 1] < earliest
       and earliest == lineup.earliest(cues, picture - 1)
       and every index in 0..picture - 1 { cues[index] >= lineup.earliest(cues, index) }
   }
 
+  // It says whether the later pictures, each after its least gap, would then run past the timer.
+  claim if fails :early_cue(picture, earliest, would_outlast) {
+    would_outlast == (earliest + lineup.total_gap(picture, cues.size) > latest_instant)
+  }
+
   if cues.size != lineup.size() { fail Problem.wrong_cue_count(cues.size, lineup.size()) }
   for index, cue in cues {
     earliest = firmware.earliest_after(cues.get(index - 1), lineup.height(index), lineup.recovery)
-    if cue < earliest { fail Problem.early_cue(index + 1, earliest) }
+    if cue < earliest {
+      var last = earliest
+      for later in index + 1..cues.size {
+        invariant last == earliest + lineup.total_gap(index + 1, later)
+
+        last += lineup.gap_before(later)
+      }
+
+      fail Problem.early_cue(index + 1, earliest, last > latest_instant)
+    }
   }
 }

@@ -45,10 +45,10 @@ test "even gaps may end on the timer's last instant, and no later" {
 test "each cue has to suit its own picture, and the first that doesn't is named" {
   lineup = lineup_of([1, 128], repeats: 2)
   check_cues(lineup, [20_598, 95_744, 153_844, 228_990])
-  expect check_cues(lineup, [20_597, 95_744, 153_844, 0]) fails :early_cue(1, 20_598)
-  expect check_cues(lineup, [20_598, 95_743, 153_844, 0]) fails :early_cue(2, 95_744)
-  expect check_cues(lineup, [20_598, 95_744, 95_744, 0]) fails :early_cue(3, 153_844)
-  expect check_cues(lineup, [20_598, 95_744, 153_844, 0]) fails :early_cue(4, 228_990)
+  expect check_cues(lineup, [20_597, 95_744, 153_844, 0]) fails :early_cue(1, 20_598, false)
+  expect check_cues(lineup, [20_598, 95_743, 153_844, 0]) fails :early_cue(2, 95_744, false)
+  expect check_cues(lineup, [20_598, 95_744, 95_744, 0]) fails :early_cue(3, 153_844, false)
+  expect check_cues(lineup, [20_598, 95_744, 153_844, 0]) fails :early_cue(4, 228_990, false)
 }
 
 // Follows a refusal's advice, and puts each later picture as early as it can be.
@@ -76,7 +76,7 @@ test "a refusal names a cue that can be played, or else says that the show outla
   shift = latest_instant - packed[packed.size - 1] - spare
   cues = List.filled_by<Instant>(packed.size, at => packed[min(at, early - 1)] + shift)
   check_cues(lineup, cues) catch problem {
-    :early_cue(picture, earliest) = problem else panic("a cue is early")
+    :early_cue(picture, earliest, _) = problem else panic("a cue is early")
     advised = retimed(lineup, cues, picture, earliest).filter_map(time => Instant.of(time))
     expect "{problem}".contains("outlasts") == (advised.size < cues.size)
     if advised.size == cues.size { check_cues(lineup, advised) }
