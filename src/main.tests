@@ -84,6 +84,15 @@ test "draws its own pictures, at any size that the curtain has" with scenarios {
   })
 }
 
+test "a shape that's too small to draw shrinks to a dot" with scenarios {
+  with_tool(() => {
+    lines = run_command("draw --shape face --valves 300 --rows 2").stdout.lines()
+    expect lines[4..6] == ["", "  ".repeat(150) + "O"] and lines[6].starts_with("Released 1 drop.")
+    expect not run_command("draw --shape face --valves 8 --rows 5 -n 700 -q").stdout
+      .contains("Released 0 drops.")
+  })
+}
+
 test "--braille draws the snapshot small" with scenarios {
   with_tool(() => {
     expect run_command("print arrow --braille").stdout.lines()[3..5] == ["vv", "⠺⠂"]
