@@ -7,6 +7,9 @@ pub type Shape = heart | star | face | umbrella | spiral
 // Successive frames turn the shape a little, so that a series isn't one picture repeated.
 pub fn draw(shape: Shape, frame: Int, width: Width, height: Height) -> Bitmap {
   claim result.width == width, result.height == height
+  claim any row in 0..height {
+    any column in 0..width { result.is_lit(column, row) }
+  }
 
   copies = max(width / height, 1)
   tile_width = width / copies

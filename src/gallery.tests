@@ -12,6 +12,15 @@ test "a shape is drawn at any size" (shape: Shape, frame: Int, width: u8, height
   expect picture.width == Int(width) + 1 and picture.height == height
 }
 
+test "no picture is blank, however small" {
+  shape = each(Shape.all)
+  for width in 1..=12 {
+    for height in 1..=12 {
+      for frame in 0..16 { expect lit_count(draw(shape, frame, width, height)) > 0 }
+    }
+  }
+}
+
 test "each shape is neither blank nor solid, and moves from frame to frame" {
   shape = each(Shape.all)
   picture = draw(shape, 0, 27, 27)
