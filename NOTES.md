@@ -23,6 +23,7 @@ None.
 9. Each seed keeps its valves' true lags from one version to the next, so that saved lists still suit
    them.
 10. A sketch after a whole PBM is never dropped in silence.
+11. `draw` never makes a blank picture.
 
 ## Other rules
 - A valve is busy from its trigger until its drop has left, and then for the recovery time.

@@ -32,6 +32,9 @@ The last takes under a second. The exit code is 0 even if pixels were skipped, 1
 finds a faulty valve, 2 for a picture, a cue or an option that's refused, and 3 if the output was
 lost. A closed pipe, as after `| head`, ends it quietly with 141.
 
+A shape that's too small to draw shrinks to a dot. Where the picture would be blank, `draw` lights
+one pixel, at half its width and half its height, rounded down.
+
 A file can't mix sketches and PBMs. So after a plain PBM's last pixel, and before the next PBM or
 the file's end, a comment that has nothing but `#` and `.`, apart from trailing blanks, is refused
 as the next picture's header. That goes for a bare `#` and a rule of `#####` too. Other comments
@@ -113,6 +116,7 @@ simulator's times can't overflow, however long the show.
   byte of pixels looks like a blank or a `#`, no blanks may follow, since the picture could then
   start in two places.
 - Those pictures are shown in order, once each, or as many times over as `--repeat` says.
+- `draw` never makes a blank picture. Which pixels it lights is only tested.
 
 **The firmware**
 - Calibration accepts valves that meet the table above, and measures each lag to within 55 µs.
@@ -183,7 +187,7 @@ drops are checked.
 - That a picture fires and skips just what it does alone, and that each seed keeps its true lags.
 - That a series prints the same text for each picture in a show as outside one, but for its times.
 - That `--csv` plays the same triggers, and words its refusals the same, as the show without it.
-- The pictures that `draw` makes, and how many.
+- The pictures that `draw` makes, but for their not being blank, and how many.
 - The rest of the text: braille snapshots, `--schedule`, the headings, the figures for the lags and
   the worst error, a show's last line, and the reasons for refusals.
 

@@ -60,6 +60,12 @@ pub fn Bitmap.is_lit(self, column: Int, row: Int) -> Bool {
   (@bits[row * row_bytes(@width) + column / 8] >> (7 - column % 8)) & 1 == 1
 }
 
+pub fn Bitmap.is_blank(self) -> Bool {
+  every row in 0..@height {
+    every column in 0..@width { not @is_lit(column, row) }
+  }
+}
+
 test "a picture has the pixels that it was drawn with" (pattern: u64) {
   width = each(1, 7, 8, 9, 17)
   picture = Bitmap.drawn_by(width, 3, (column, row) => (pattern >> (row * 17 + column)) & 1 == 1)

@@ -23,9 +23,16 @@ pub fn draw(shape: Shape, frame: Int, width: Width, height: Height) -> Bitmap {
     covers(shape, x * cos - y * sin, x * sin + y * cos)
   })
 
-  Bitmap.drawn_by(width, height, (column, row) => {
+  picture = Bitmap.drawn_by(width, height, (column, row) => {
     0 <= column - margin < copies * tile_width and tile.is_lit((column - margin) % tile_width, row)
   })
+
+  if not picture.is_blank() { return picture }
+
+  // The shape fell between the pixels, so it shrinks to a dot.
+  dot = Bitmap.drawn_by(width, height, (column, row) => column == width / 2 and row == height / 2)
+  prove dot.is_lit(width / 2, height / 2)
+  dot
 }
 
 // Each shape is about as large as the unit circle, with y pointing up.

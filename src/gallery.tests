@@ -21,6 +21,15 @@ test "no picture is blank, however small" {
   }
 }
 
+test "a picture that would be blank gets one dot in its middle, and no other picture does" {
+  (shape, width, height, middle) =
+    each((Shape.face, 300, 2, (150, 1)), (:face, 7, 1, (3, 0)), (:heart, 1, 2, (0, 1)))
+
+  expect draw(shape, 0, width, height)
+    == Bitmap.drawn_by(width, height, (column, row) => (column, row) == middle)
+  expect not draw(:face, 0, 27, 27).is_lit(13, 13)
+}
+
 test "each shape is neither blank nor solid, and moves from frame to frame" {
   shape = each(Shape.all)
   picture = draw(shape, 0, 27, 27)
