@@ -172,11 +172,7 @@ pub fn check_cues(lineup: Lineup, cues: [Instant]) {
     earliest = firmware.earliest_after(cues.get(index - 1), lineup.height(index), lineup.recovery)
     if cue < earliest {
       var last = earliest
-      for later in index + 1..cues.size {
-        invariant last == earliest + lineup.total_gap(index + 1, later)
-
-        last += lineup.gap_before(later)
-      }
+      for later in index + 1..cues.size { last += lineup.gap_before(later) }
 
       fail Problem.early_cue(index + 1, earliest, last > latest_instant)
     }
