@@ -23,16 +23,24 @@ pub fn draw(shape: Shape, frame: Int, width: Width, height: Height) -> Bitmap {
     covers(shape, x * cos - y * sin, x * sin + y * cos)
   })
 
+  // A shape that falls between the pixels shrinks to a dot.
+  if tile.is_blank() {
+    dot = Bitmap.drawn_by(width, height, (column, row) => column == width / 2 and row == height / 2)
+    prove dot.is_lit(width / 2, height / 2)
+    return dot
+  }
+
   picture = Bitmap.drawn_by(width, height, (column, row) => {
     0 <= column - margin < copies * tile_width and tile.is_lit((column - margin) % tile_width, row)
   })
 
-  if not picture.is_blank() { return picture }
+  prove every row in 0..height {
+    every column in 0..tile_width {
+      picture.is_lit(margin + column, row) == tile.is_lit(column, row)
+    }
+  }
 
-  // The shape fell between the pixels, so it shrinks to a dot.
-  dot = Bitmap.drawn_by(width, height, (column, row) => column == width / 2 and row == height / 2)
-  prove dot.is_lit(width / 2, height / 2)
-  dot
+  picture
 }
 
 // Each shape is about as large as the unit circle, with y pointing up.
