@@ -1,7 +1,9 @@
 # Notes
 
 ## Open questions about the spec
-None.
+- If a plain PBM ends in a comment with no line end, a sketch that's joined straight to it loses its
+  first row to that comment, as in `P1 1 1 1 # by hand#.#`. Any further row is refused, but a sketch
+  of one row can't be told from the comment, which is allowed. Is that exception to rule 10 all right?
 
 ## Rules that must always hold
 1. At each picture's instant, the only drops in the air are that picture's, each within 1 mm of its
