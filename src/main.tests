@@ -49,6 +49,36 @@ test "pictures of different sizes share one calibration" with scenarios {
   })
 }
 
+test "outside a show, each picture has the same instant, and its own skips" with scenarios {
+  with_tool(() => {
+    expect run_command(
+      "print - --recovery 12ms --at 2.5s --seed 7",
+      input: "####.#\n###..#\n\n.#\n#\n",
+    )
+      == CommandResult {
+        stdout: """
+          Calibrated 6 valves, with lags from 1.842 to 3.967 ms.
+
+          Picture 1, 6 by 2, at 2.5s
+          v v v v v v
+                O
+          O O O     O
+          Released 5 drops. Worst error 0.08 mm, of 1 mm allowed.
+          Skipped 4 pixels while valves recovered:
+            row 0: columns 0-2 5
+
+          Picture 2, 2 by 2, at 2.5s
+          v v
+            O
+          O
+          Released 2 drops. Worst error 0.09 mm, of 1 mm allowed.
+          No pixels skipped.
+
+          """,
+      }
+  })
+}
+
 test "the instant may be anywhere from the end of the fall to the end of the timer" with scenarios {
   with_tool(() => {
     for at in ["225.26ms", "42948.67295s"] {
@@ -59,6 +89,15 @@ test "the instant may be anywhere from the end of the fall to the end of the tim
       == refusal("the bottom row can't fall in time: --at must be at least 225.26ms")
     expect run_command("print arrow --at 42948.67296s").stderr.contains("the timer's range")
     expect run_command("print arrow --at 1000005us").stderr.contains("10us ticks")
+  })
+}
+
+test "an --at is checked against the timer's range first, and then for whole ticks" with scenarios {
+  with_tool(() => {
+    expect run_command("draw --at 42948.672965s")
+      == refusal("--at: must be within the timer's range, from 0s to 42948s (see --help)")
+    expect run_command("draw --at 42948.672955s")
+      == refusal("--at: must be a whole number of the timer's 10us ticks (see --help)")
   })
 }
 
@@ -93,9 +132,45 @@ test "a shape that's too small to draw shrinks to a dot" with scenarios {
   })
 }
 
+test "the dot is at half the picture's width and height" with scenarios {
+  with_tool(() => {
+    expect run_command("draw --shape face --valves 6 --rows 2") == CommandResult {
+      stdout: """
+        Calibrated 6 valves, with lags from 1.422 to 3.122 ms.
+
+        Picture 1, 6 by 2, at 1s
+        v v v v v v
+
+              O
+        Released 1 drop. Worst error 0.05 mm, of 1 mm allowed.
+        No pixels skipped.
+
+        """,
+    }
+  })
+}
+
 test "--braille draws the snapshot small" with scenarios {
   with_tool(() => {
     expect run_command("print arrow --braille").stdout.lines()[3..5] == ["vv", "⠺⠂"]
+  })
+}
+
+test "--braille fills out its last characters with gaps" with scenarios {
+  with_tool(() => {
+    expect run_command("print - --braille", input: "P4 7 5\n<B~BC") == CommandResult {
+      stdout: """
+        Calibrated 7 valves, with lags from 1.217 to 3.122 ms.
+
+        Picture 1, 7 by 5, at 1s
+        vvvv
+        ⢰⠭⠭⡆
+        ⠈\u{2800}\u{2800}⠁
+        Released 16 drops. Worst error 0.13 mm, of 1 mm allowed.
+        No pixels skipped.
+
+        """,
+    }
   })
 }
 
@@ -226,6 +301,23 @@ test "a plain PBM may have any comment before its last pixel, and others after" 
   input = "P1\n#\n2 2\n####\n0 0\n#.#\n0 0\n# made by hand\n# . #\nP1 1 1 0 #...end\n"
   with_tool(() => {
     expect run_command("print - --csv", input: input) == listing(["100000,flash,", "158100,flash,"])
+  })
+}
+
+test "a row that's joined onto a comment is part of the comment" with scenarios {
+  with_tool(() => {
+    expect run_command("print -", input: "P1 1 1 1 # by hand#.#") == CommandResult {
+      stdout: """
+        Calibrated 1 valve, with lags from 3.122 to 3.122 ms.
+
+        Picture 1, 1 by 1, at 1s
+        v
+        O
+        Released 1 drop. Worst error 0.07 mm, of 1 mm allowed.
+        No pixels skipped.
+
+        """,
+    }
   })
 }
 
@@ -410,6 +502,8 @@ test "an --every that can't be kept is refused" with scenarios {
     expect run_command("print - --every 700ms --repeat 2", input: "{tall}\n.#\n")
       == refusal("{too_close} 751.46ms")
     expect run_command("draw -n 100000 --every 0s")
+      == refusal("{too_close} 581ms, and then {outlasts_timer}")
+    expect run_command("draw -n 3 --at 42947.51096s --every 500ms")
       == refusal("{too_close} 581ms, and then {outlasts_timer}")
     expect run_command("draw -n 2 --every 12h") == refusal(outlasts_timer)
     expect run_command("draw -n 2 --every 1000005us").stderr.contains("10us ticks")
@@ -629,6 +723,20 @@ test "with --csv, skipped pixels are reported on standard error" with scenarios 
             row 126: column 0
 
           """,
+      }
+  })
+}
+
+test "with --csv, a picture's skips are reported each time that it's played" with scenarios {
+  skips = "Skipped 1 pixel while valves recovered:\n  row 0: column 0\n"
+  with_tool(() => {
+    expect run_command("print - --csv --recovery 12ms --repeat 2", input: "##\n#.\n")
+      == CommandResult {
+        ..listing([
+          "78509,fire,0", "79553,fire,1", "100000,flash,", "136609,fire,0", "137653,fire,1",
+          "158100,flash,",
+        ]),
+        stderr: "Picture 1, 2 by 2, at 1s\n{skips}Picture 2, 2 by 2, at 1.581s\n{skips}",
       }
   })
 }
