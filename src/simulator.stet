@@ -21,15 +21,21 @@ claim micros_to_pool >= rig.max_recovery
 type Lag = u16 where rig.min_lag <= it <= rig.max_lag
 type Drop { valve: Valve, released: ReleaseTime }
 
-// Each valve draws its own jitter, from its `noise`. With one generator for all, a valve's
-// calibration, and so a picture's triggers and skips, would depend on how many valves there are.
+// Each valve draws its own jitter, by scrambling a counter that starts where the seed says and goes
+// up with each shot. With one generator for all, a valve's calibration, and so a picture's triggers
+// and skips, would depend on how many valves there are.
 // Keep this small: a whole `random.Rng` for each valve slows the widest curtain by a tenth.
-type Solenoid { lag: Lag, noise: u32, last_release: ReleaseTime? = none }
+type Solenoid { lag: Lag, jitter_counter: u32, last_release: ReleaseTime? = none }
 
+// Returns a number of microseconds from -rig.jitter to rig.jitter, each about as often as another.
 fn Solenoid.next_jitter(edit self) -> Int {
-  @noise = @noise +% 1
-  fraction = Int(splitmix.mix(@noise) >> 32)  // out of 2^32
-  ((fraction * (2 * rig.jitter + 1)) >> 32) - rig.jitter
+  @jitter_counter = @jitter_counter +% 1
+
+  // The top 32 scrambled bits are a fraction of 2^32, and the same fraction of the choices, rounded
+  // down, picks one of them. A remainder would be as fair, but would change every seed's jitter.
+  fraction = Int(splitmix.mix(@jitter_counter) >> 32)
+  choices = 2 * rig.jitter + 1
+  ((fraction * choices) >> 32) - rig.jitter
 }
 
 pub type Curtain {
@@ -49,10 +55,11 @@ pub type Curtain {
 pub fn Curtain.new(valves: Size, recovery: Recovery, seed: u64) -> Curtain {
   claim result.recovery == recovery
 
-  var lags = random.new(seed), noises = random.stream(seed, 1)
+  // These are two streams, so that drawing a counter's start doesn't change the next valve's lag.
+  var lags = random.new(seed), counter_starts = random.stream(seed, 1)
   solenoids = List.filled_by(valves, _ => {
     lag = u16(lags.between(rig.min_lag, rig.max_lag))
-    Solenoid { lag, noise: u32.wrap(noises.next()) }
+    Solenoid { lag, jitter_counter: u32.wrap(counter_starts.next()) }
   })
 
   Curtain { solenoids, recovery }

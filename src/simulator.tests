@@ -2,7 +2,7 @@ import sim
 import tasks
 
 fn curtain_with_lag(lag: Lag) -> Curtain {
-  Curtain { solenoids: [Solenoid { lag, noise: 1 }], recovery: 1000 }
+  Curtain { solenoids: [Solenoid { lag, jitter_counter: 1 }], recovery: 1000 }
 }
 
 // Fires a valve whose lag is 2 ms, and again at this tick.
@@ -112,6 +112,21 @@ test "each seed keeps its valves' true lags, however many valves there are" {
   }
 
   expect widest.solenoids.sum(solenoid => Int(solenoid.lag)) == total
+}
+
+// Calibration measures the jitter along with the lag, so a seed's triggers depend on these too.
+test "each seed keeps its valves' jitter" {
+  (seed, jitters) = each(
+    (0, [[14, 2, 33, -12], [-19, 39, -38, -18]]),
+    (1, [[50, -9, -13, -23], [-26, -39, 9, -12]]),
+    (7, [[44, -31, -9, -40], [41, -19, -29, -38]]),
+    (4_294_967_298, [[-16, 35, 36, -43], [-50, -47, -16, 21]]),
+  )
+
+  var curtain = Curtain(2, 0, u64(seed))
+  for valve, edit solenoid in curtain.solenoids {
+    expect List.filled_by(4, _ => solenoid.next_jitter()) == jitters[valve]
+  }
 }
 
 // A gentler simulation would let a careless firmware through.
