@@ -2,7 +2,7 @@
 import cli
 import ./firmware { Instant }
 import ./pacing { WholeTicks }
-import ./rig { tick_micros }
+import ./rig
 
 pub table Problem | message: Str {
   bad_time        | "expected a time such as 250ms or 1m30s, in whole ticks of 10us"
@@ -33,5 +33,5 @@ Cue is cli.Cli
 // This uses the command line's parser, since `time.parse_duration` would round 1.0000001s to 1s.
 fn read_cue(text: Str) -> Instant {
   cue = cli.parse<Cue>("waterfall", ["--at={text}"]) catch _ { fail Problem.bad_time }
-  Instant.of(cue.at.micros() / tick_micros) else fail Problem.too_late
+  Instant.of(rig.ticks_in(cue.at)) else fail Problem.too_late
 }

@@ -8,10 +8,10 @@ import ./calibration { FaultyValve }
 import ./cue_file
 import ./firmware { Firmware, Instant }
 import ./gallery { Shape }
-import ./pacing { Count, Heights, Lineup, WholeTicks }
+import ./pacing { Count, Heights, InstantTime, Lineup, WholeTicks }
 import ./picture_file
 import ./report
-import ./rig { Controller, Recovery, tick_micros }
+import ./rig { Controller, Recovery }
 import ./simulator { Curtain }
 import ./skip_list
 import ./snapshot { Snapshot }
@@ -117,11 +117,6 @@ Options is cli.Cli {
   command as "COMMAND"
 }
 
-type InstantTime = Duration
-  where 0 <= it.micros() / tick_micros <= firmware.latest_instant,
-    "must be within the timer's range, from 0s to 42948s",
-    it.micros() % tick_micros == 0, "must be a whole number of the timer's 10us ticks"
-
 type RecoveryTime = Duration where 0 <= it.micros() <= rig.max_recovery, "must be from 0s to 500ms"
 
 // A request that can't be met. It's found before any water falls.
@@ -139,7 +134,7 @@ fn checked_instant(at: InstantTime, tallest: Height) -> Instant {
     fail Refusal { message: "the bottom row can't fall in time: --at must be at least {earliest}" }
   }
 
-  at.micros() / tick_micros
+  rig.ticks_in(at)
 }
 
 // When the pictures are whole: each at this tick of its own timer, or at these ticks of one timer.
@@ -189,7 +184,7 @@ fn instants_of_show(options: Options, lineup: Lineup) -> List<Instant> {
 
   first = checked_instant(options.first_instant(), lineup.height(0))
   match options.gap {
-    some(gap) => pacing.evenly(lineup, first, gap.micros() / tick_micros)
+    some(gap) => pacing.evenly(lineup, first, rig.ticks_in(gap))
     none => pacing.closest(lineup, first)
   }
 }

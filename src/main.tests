@@ -512,7 +512,7 @@ test "an --every that can't be kept is refused" with scenarios {
 
 test "a show of one picture takes any --every" with scenarios {
   with_tool(() => {
-    for gap in ["0s", "1000h"] {
+    for gap in ["0s", "1000h", "320000000h"] {
       expect run_command("draw --every {gap}") == run_command("draw --show")
     }
   })

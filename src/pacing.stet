@@ -7,9 +7,18 @@ pub type Count = Int where it >= 1
 pub type Gap = Int where it >= 0  // in ticks
 pub type Heights = List<Height> where it.size > 0
 
-pub type WholeTicks = Duration
+// A time that the technician gives. One that breaks two of these rules is refused for the first, so
+// the limit is a parameter: in a type that refined WholeTicks, it would be tested last.
+type TicksUpTo<limit> = Duration
   where it.micros() >= 0, "can't be negative",
+    limit == no_limit or rig.ticks_in(it) <= limit,
+    "must be within the timer's range, from 0s to 42948s",
     it.micros() % tick_micros == 0, "must be a whole number of the timer's 10us ticks"
+
+const no_limit = 0  // A type's parameter can't be as large as the longest Duration.
+
+pub type WholeTicks = TicksUpTo<no_limit>
+pub type InstantTime = TicksUpTo<latest_instant>
 
 // All that the timing depends on. A series of `count` pictures is played `repeats` times, and its
 // pictures take turns at the heights, so a long series of one height needs no long list.
@@ -56,19 +65,20 @@ pub Problem is Shown {
   fn text(self) -> Text {
     match self {
       :outlasts_timer => outlasting
-      :gap_too_short(least, would_outlast) => {
-        advice = "the pictures are too close: --every must be at least {rig.duration(least)}"
-        if would_outlast { "{advice}, and then {outlasting}" } else { advice }
-      }
+      :gap_too_short(least, would_outlast) =>
+        "the pictures are too close: --every {advice(least, would_outlast)}"
       :wrong_cue_count(cues, pictures) =>
         "--cues needs a time for each picture: it has {cues}, and the show has {pictures}"
-      :early_cue(picture, earliest, would_outlast) => {
-        advice =
-          "the cue for picture {picture} is too early: it must be at least {rig.duration(earliest)}"
-        if would_outlast { "{advice}, and then {outlasting}" } else { advice }
-      }
+      :early_cue(picture, earliest, would_outlast) =>
+        "the cue for picture {picture} is too early: it {advice(earliest, would_outlast)}"
     }
   }
+}
+
+// Says what a time has to be, and whether the show would outlast the timer with that.
+fn advice(least: Int, would_outlast: Bool) -> Text {
+  needed = "must be at least {rig.duration(least)}"
+  if would_outlast { "{needed}, and then {outlasting}" } else { needed }
 }
 
 // Puts each picture after its least gap. The timer runs out within 74,000 pictures, so this ends
@@ -114,10 +124,10 @@ pub fn evenly(lineup: Lineup, first: Instant, gap: Gap) -> List<Instant> {
 
   least = least_even_gap(lineup)
   if gap < least {
-    fail Problem.gap_too_short(least, outlasts_timer(lineup, first, least))
+    fail Problem.gap_too_short(least, even_gaps_outlast_timer(lineup, first, least))
   }
 
-  if outlasts_timer(lineup, first, gap) { fail Problem.outlasts_timer }
+  if even_gaps_outlast_timer(lineup, first, gap) { fail Problem.outlasts_timer }
   List.filled_by<Instant>(Int(lineup.size()), index => first + index * gap)
 }
 
@@ -143,8 +153,9 @@ fn least_even_gap(lineup: Lineup) -> Gap {
   least
 }
 
-// This divides, since the show's length may not even fit in 128 bits.
-fn outlasts_timer(lineup: Lineup, first: Instant, gap: Gap) -> Bool {
+// Whether the last instant is past the timer's end, if the pictures are all this far apart. This
+// divides, since the show's length may not even fit in 128 bits.
+fn even_gaps_outlast_timer(lineup: Lineup, first: Instant, gap: Gap) -> Bool {
   claim result == (first + (lineup.count * lineup.repeats - 1) * gap > latest_instant)
 
   gap > 0 and lineup.size() - 1 > (latest_instant - first) / gap
@@ -171,10 +182,20 @@ pub fn check_cues(lineup: Lineup, cues: [Instant]) {
   for index, cue in cues {
     earliest = firmware.earliest_after(cues.get(index - 1), lineup.height(index), lineup.recovery)
     if cue < earliest {
-      var last = earliest
-      for later in index + 1..cues.size { last += lineup.gap_before(later) }
-
-      fail Problem.early_cue(index + 1, earliest, last > latest_instant)
+      would_outlast = least_gaps_outlast_timer(lineup, cues.size, index, earliest)
+      fail Problem.early_cue(index + 1, earliest, would_outlast)
     }
   }
+}
+
+// Whether the last of `size` pictures is past the timer's end, if the one at this index is at this
+// instant, and each later one follows after its least gap.
+fn least_gaps_outlast_timer(lineup: Lineup, size: Size, index: Size, instant: Int) -> Bool {
+  require index < size
+  claim result == (instant + lineup.total_gap(index + 1, size) > latest_instant)
+
+  var last = instant
+  for later in index + 1..size { last += lineup.gap_before(later) }
+
+  last > latest_instant
 }

@@ -37,6 +37,9 @@ pub fn row_depth(row: Row) -> Depth { top_row_depth + pixel_size * Int(row) }
 
 pub fn duration(ticks: Int) -> Duration { ticks * tick_micros * 1us }
 
+// How many whole ticks there are in this time.
+pub fn ticks_in(time: Duration) -> Int { time.micros() / tick_micros }
+
 // The controller's operations, which are the firmware's only way to the curtain. Those that take a
 // tick wait for it, so they have to be called in order of time.
 pub port Controller {
