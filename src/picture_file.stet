@@ -164,7 +164,7 @@ fn PbmReader.read_number(edit self) -> Int? {
   }
 
   before_blanks = @at
-  @skip_blanks()
+  @skip_blanks_and_comments()
   start = @at
   @at = @input.skip(start, digits)
   if start == before_blanks or start == @at { fail Problem.bad_header }
@@ -185,14 +185,15 @@ fn PbmReader.read_plain(edit self, width: Width, height: Height) -> Bitmap {
     invariant pixels.size == index
     invariant every i in 0..index { formats.plain_pixel(@input, header.end, i) == pixels[i] }
 
-    @skip_blanks()
+    @skip_blanks_and_comments()
     digit = @input.get(@at) else fail Problem.truncated
     if digit is not ('0' | '1') { fail Problem.bad_pixel }
     pixels.push(digit == '1')
     @at += 1
   }
 
-  @skip_trailer()
+  // A sketch mustn't pass for comments. It's left to be refused as the next picture's header.
+  @skip_blanks_and_comments(stops_at_sketch: true)
   Bitmap.drawn_by(width, height, (column, row) => pixels[row * width + column])
 }
 
@@ -221,25 +222,20 @@ fn PbmReader.read_raw(edit self, width: Width, height: Height) -> Bitmap {
   Bitmap.of_bits(width, height, bits)
 }
 
-fn PbmReader.skip_blanks(edit self) {
-  claim @input == old @input, @at == formats.token_start(@input, old @at)
-
-  loop {
-    @skip_comment()
-    if not (@input.get(@at) is some(byte) and byte.is_space()) { return }
-    @at += 1
+// With `stops_at_sketch`, a comment that could be a row of a sketch isn't skipped. This runs before
+// each plain pixel, and is inline so that the choice costs nothing there.
+inline fn PbmReader.skip_blanks_and_comments(edit self, stops_at_sketch: Bool = false) {
+  claim @input == old @input
+  claim if stops_at_sketch {
+    @at == formats.trailer_end(@input, old @at)
+  } else {
+    @at == formats.token_start(@input, old @at)
   }
-}
-
-// Skips what follows a plain PBM's pixels, but stops at a comment that could be a row of a sketch,
-// which is then refused as the next picture's header.
-fn PbmReader.skip_trailer(edit self) {
-  claim @input == old @input, @at == formats.trailer_end(@input, old @at)
 
   loop {
     start = @at
     @skip_comment()
-    if start < @at and has_only_pixels(@input[start..@at].trim_end()) {
+    if stops_at_sketch and start < @at and has_only_pixels(@input[start..@at].trim_end()) {
       @at = start
       return
     }
