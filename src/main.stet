@@ -1,14 +1,14 @@
 // The command: checks what was asked for, and then runs the firmware on a simulated curtain.
 import cli
 import io
-import system
 import unix { Stderr }
 import ./bitmap { Bitmap, Height, Width }
-import ./calibration { FaultyValve }
 import ./cue_file
+import ./failure { Refusal }
 import ./firmware { Firmware, Instant }
 import ./gallery { Shape }
-import ./pacing { Count, Heights, InstantTime, Lineup, WholeTicks }
+import ./options { Drawing, Options }
+import ./pacing { Count, Heights, InstantTime, Lineup }
 import ./picture_file
 import ./report
 import ./rig { Controller, Recovery }
@@ -70,57 +70,6 @@ claim before Exhibit.show(exhibit, _, picture, instant, _) {
       exhibit.firmware.previous, picture.height, exhibit.firmware.recovery,
     )
 }
-
-// Times a simulated water curtain's valves, so that falling drops form a picture for one instant.
-data Options {
-  at: InstantTime?,  // the instant on each picture's timer, or a show's first (1s by default)
-  show: Bool,  // play the pictures on one timer, as close as the water allows
-  gap: WholeTicks?,  // the time from each instant of a show to the next
-  cues: cli.File?,  // a show's instants, with a line for each picture
-  repeat: Count?,  // play the whole series N times, as a show
-  csv: Bool,  // print only a show's triggers and flashes, for a controller to load
-  recovery: RecoveryTime = 1ms,  // how long a valve needs after its drop has left
-  seed: u64 = 1,  // picks the simulated valves
-  schedule: Bool,  // list every trigger
-  braille: Bool,  // draw the snapshots small, with a braille dot for each drop
-  quiet: Bool,  // leave out the snapshots
-  command: Command,
-}
-  where cues is none or (at is none and gap is none),
-    "--cues gives every instant, so it can't go with --at or --every"
-
-fn Options.first_instant(self) -> InstantTime { @at else 1s }
-
-fn Options.is_show(self) -> Bool {
-  @show or @gap is not none or @cues is not none or @repeat is not none or @csv
-}
-
-type Command =
-  | print(file: cli.FileOrDash)  // print the pictures in a file
-  | draw(Drawing)                // print pictures of its own
-
-data Drawing {
-  shape: Shape?,       // if left out, the shapes take turns
-  count: Count = 1,    // how many pictures
-  valves: Width = 39,  // the pictures' width
-  rows: Height = 27,   // the pictures' height
-}
-
-Drawing is cli.Cli { shape as "--shape", count as "-n --count" }
-
-Options is cli.Cli {
-  at as "--at TIME",
-  gap as "--every TIME",
-  cues as "--cues FILE",
-  recovery as "--recovery TIME",
-  quiet as "-q --quiet",
-  command as "COMMAND"
-}
-
-type RecoveryTime = Duration where 0 <= it.micros() <= rig.max_recovery, "must be from 0s to 500ms"
-
-// A request that can't be met. It's found before any water falls.
-type Refusal { message: Text }
 
 fn checked_instant(at: InstantTime, tallest: Height) -> Instant {
   claim succeeds == (at.micros() >= firmware.earliest_instant(tallest) * 10)
@@ -424,23 +373,6 @@ fn run(options: Options) {
   }
 }
 
-fn report_error(exit_code: u8, message: Str) -> u8 {
-  io.report(exit_code, "waterfall: {system.unquoted_line(message)}")
-}
-
-// Does the work, reports any failure, and returns the exit code.
-fn exit_code_of(work: fn() fails FaultyValve | Refusal | io.Error) -> u8 {
-  work() catch failure {
-    return match failure {
-      FaultyValve(e) => report_error(1, "{e}")
-      Refusal(e) => report_error(2, e.message)
-      io.Error(e) => report_error(3, "the output is incomplete: {e}")
-    }
-  }
-
-  0
-}
-
 fn main() -> u8 {
   // So the same command and seed always print the same output.
   claim never uses Random
@@ -473,5 +405,5 @@ fn main() -> u8 {
   claim run called or cli.read<Options> failed _
 
   options = cli.read<Options>("waterfall") catch e { return cli.report(e) }
-  exit_code_of(() => run(options))
+  failure.exit_code_of(() => run(options))
 }

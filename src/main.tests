@@ -3,6 +3,7 @@ import random
 import sim
 import tasks
 import server/scenarios { CommandResult, run_command }
+import ./options { Command }
 
 fn with_tool(scene: fn()) {
   scenarios.run(main, autostart: false, files: [("arrow", ".#.\n###\n.#.\n")], scene)
@@ -243,26 +244,6 @@ test "a picture is stopped if the valves have changed since their calibration" {
   expect show_on_valves(1).starts_with("Released 8 drops.")
   sim.allow_panics(1)
   expect tasks.isolated(() => show_on_valves(2)) fails _
-}
-
-// The simulated valves always meet their rating, so no command line has a faulty one.
-test "a faulty valve is named, and exits with 1" with scenarios {
-  (fault, message) = each(
-    (calibration.Fault.no_drop, "let no drop through the beam"),
-    (:out_of_range, "has a lag outside its rating"),
-    (:erratic, "varies by more than its rated jitter"),
-  )
-
-  scenarios.run(
-    () => exit_code_of(() => fail FaultyValve { valve: 7, fault }),
-    autostart: false,
-    () => {
-      expect run_command("") == CommandResult {
-        exit_code: 1,
-        stderr: "waterfall: calibration failed: valve 7 {message}\n",
-      }
-    },
-  )
 }
 
 test "each fault in a file is explained" with scenarios {
