@@ -7,8 +7,9 @@ import ./cue_file
 import ./failure { Refusal }
 import ./firmware { Firmware, Instant }
 import ./gallery { Shape }
+import ./instants { Instants }
 import ./options { Drawing, Options }
-import ./pacing { Count, Heights, InstantTime, Lineup }
+import ./pacing { Count, Heights, Lineup }
 import ./picture_file
 import ./report
 import ./rig { Controller, Recovery }
@@ -69,73 +70,6 @@ claim before Exhibit.show(exhibit, _, picture, instant, _) {
     and instant >= firmware.earliest_after(
       exhibit.firmware.previous, picture.height, exhibit.firmware.recovery,
     )
-}
-
-fn checked_instant(at: InstantTime, tallest: Height) -> Instant {
-  claim succeeds == (at.micros() >= firmware.earliest_instant(tallest) * 10)
-  claim if succeeds { result * 10 == at.micros() }
-  claim if succeeds {
-    every height in 1..=tallest { result >= firmware.earliest_instant(height) }
-  }
-
-  earliest = rig.duration(firmware.earliest_instant(tallest))
-  if at < earliest {
-    fail Refusal { message: "the bottom row can't fall in time: --at must be at least {earliest}" }
-  }
-
-  rig.ticks_in(at)
-}
-
-// When the pictures are whole: each at this tick of its own timer, or at these ticks of one timer.
-type Timing = apart(Instant) | show(List<Instant>)
-
-fn checked_timing(options: Options, lineup: Lineup) -> Timing {
-  claim if succeeds { (result is :show(_)) == options.is_show() }
-  claim if succeeds and result is :apart(instant) {
-    every height in lineup.heights { instant >= firmware.earliest_instant(height) }
-  }
-
-  claim if succeeds and result is :show(instants) { lineup.allows(instants) }
-
-  // It's the times that were given that are judged, so no others can cause a refusal.
-  spec start = (options.at else 1s).micros()
-  claim before checked_instant(at, _) { options.cues is none and at.micros() == start }
-  claim before pacing.closest(judged, first) {
-    judged == lineup and first * 10 == start and options.gap is none
-  }
-
-  claim before pacing.evenly(judged, first, gap) {
-    judged == lineup and first * 10 == start and options.gap?.micros() == gap * 10
-  }
-
-  claim before pacing.check_cues(judged, cues) {
-    judged == lineup and last cue_file.parse returned parsed and parsed == cues
-  }
-
-  if not options.is_show() {
-    tallest = lineup.heights.max() else panic("there's a picture")
-    return :apart(checked_instant(options.first_instant(), tallest))
-  }
-
-  :show(instants_of_show(options, lineup) catch pacing.Problem(e) {
-    fail Refusal { message: "{e}" }
-  })
-}
-
-fn instants_of_show(options: Options, lineup: Lineup) -> List<Instant> {
-  claim if succeeds { lineup.allows(result) }
-
-  if options.cues is some(file) {
-    cues = cue_file.parse(io.read(file.path())) catch e { fail Refusal { message: "--cues: {e}" } }
-    pacing.check_cues(lineup, cues)
-    return cues
-  }
-
-  first = checked_instant(options.first_instant(), lineup.height(0))
-  match options.gap {
-    some(gap) => pacing.evenly(lineup, first, rig.ticks_in(gap))
-    none => pacing.closest(lineup, first)
-  }
 }
 
 // The firmware, the curtain that it's wired to, and how many pixels they've fired and skipped.
@@ -265,14 +199,24 @@ fn show_all(
   claim if succeeds { Exhibit.show.calls.size == count * (options.repeat else 1) }
   claim if succeeds and options.csv { has_printed_bare_list() }
 
+  // It's the times that were given that are judged, so no others can cause a refusal.
+  spec start = (options.at else 1s).micros()
+  claim before instants.checked_instant(at, _) { options.cues is none and at.micros() == start }
+  claim before pacing.closest(_, first) { first * 10 == start and options.gap is none }
+  claim before pacing.evenly(_, first, gap) {
+    first * 10 == start and options.gap?.micros() == gap * 10
+  }
+
+  claim every instants.choose returned chosen { (chosen is :show(_)) == options.is_show() }
+
   recovery = options.recovery.micros()
-  timing =
-    checked_timing(options, Lineup { heights, count, repeats: options.repeat else 1, recovery })
+  lineup = Lineup { heights, count, repeats: options.repeat else 1, recovery }
+  chosen = instants.choose(options.times(), lineup)
   var exhibit = Exhibit(widest, recovery, options.seed)
   io.with_stdout(add => {
     add(if options.csv { trigger_list.header } else { report.calibration(exhibit.firmware.lags) })
-    exhibit.show_each(timing, count, options, next, add)
-    if not options.csv and timing is :show(instants) {
+    exhibit.show_each(chosen, count, options, next, add)
+    if not options.csv and chosen is :show(instants) {
       last = instants[instants.size - 1]
       add("\n" + report.totals(instants.size, exhibit.drops, exhibit.skips, last))
     }
@@ -282,7 +226,7 @@ fn show_all(
 // Shows and prints each picture. A show goes round the series until it has had each instant.
 fn Exhibit.show_each(
   edit self,
-  timing: Timing,
+  chosen: Instants,
   count: Count,
   options: Options,
   next: fn(Int) -> Bitmap,
@@ -291,17 +235,17 @@ fn Exhibit.show_each(
   require @firmware.previous is none
   claim if succeeds { @firmware.previous is none }
 
-  played = if timing is :show(instants) { instants.size } else { count }
+  played = if chosen is :show(instants) { instants.size } else { count }
   for index in 0..played {
     invariant Exhibit.show.calls.size == index
     invariant Firmware.show.calls.size == index
-    invariant if timing is :show(instants) and 0 < index < played {
+    invariant if chosen is :show(instants) and 0 < index < played {
       @firmware.previous == instants[index - 1]
     } else {
       @firmware.previous is none
     }
 
-    (instant, is_last) = match timing {
+    (instant, is_last) = match chosen {
       :apart(instant) => (instant, true)
       :show(instants) => (instants[index], index == played - 1)
     }
@@ -337,7 +281,7 @@ fn print_file(options: Options, file: cli.FileOrDash) {
 
   // The times only have to suit the pictures that are in the file, and a show's first instant only
   // the first of them.
-  claim before checked_timing(_, lineup) {
+  claim before instants.choose(_, lineup) {
     last picture_file.parse returned parsed
       and lineup.heights == parsed.map(picture => picture.height)
       and lineup.count == parsed.size
@@ -345,7 +289,7 @@ fn print_file(options: Options, file: cli.FileOrDash) {
       and lineup.recovery == options.recovery.micros()
   }
 
-  claim before checked_instant(_, height) {
+  claim before instants.checked_instant(_, height) {
     last picture_file.parse returned parsed
       and (not options.is_show() or parsed[0].height == height)
       and any picture in parsed { picture.height >= height }
@@ -393,7 +337,7 @@ fn main() -> u8 {
     == (io.reader_or_stdin failed _
       or io.Reader.read_all failed _
       or picture_file.parse failed _
-      or checked_instant failed _
+      or instants.checked_instant failed _
       or pacing.closest failed _
       or pacing.evenly failed _
       or io.read failed _

@@ -2,6 +2,7 @@
 import cli
 import ./bitmap { Height, Width }
 import ./gallery { Shape }
+import ./instants
 import ./pacing { Count, InstantTime, WholeTicks }
 import ./rig
 
@@ -23,10 +24,15 @@ pub data Options {
   where cues is none or (at is none and gap is none),
     "--cues gives every instant, so it can't go with --at or --every"
 
-pub fn Options.first_instant(self) -> InstantTime { @at else 1s }
-
 pub fn Options.is_show(self) -> Bool {
   @show or @gap is not none or @cues is not none or @repeat is not none or @csv
+}
+
+pub fn Options.times(self) -> instants.Request {
+  at: InstantTime = @at else 1s
+  if not @is_show() { return :apart(at) }
+  if @cues is some(file) { return :cued(file) }
+  if @gap is some(gap) { :even(at, gap) } else { :closest(at) }
 }
 
 pub type Command =
