@@ -195,5 +195,5 @@ Random files in each format are run through the command, and the output is read 
 with their pixels. Random shows are compared with times that are worked out separately, with the
 same pictures outside a show and with each of them alone, and their `--csv` lists are compared with
 their `--schedule`. The scheduler is also compared with a plain version, and on short columns with a
-search for a choice that skips fewer pixels. slow/long_show.sh, which is run by hand, shows 215
+search for a choice that skips fewer pixels. slow/many_timers.sh, which is run by hand, plays 215
 million pictures, each on its own timer.

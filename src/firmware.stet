@@ -1,4 +1,4 @@
-// The controller's program: calibrates the valves once, and then shows one picture after another.
+// The controller's program: calibrates the valves once, and then plays one picture after another.
 import ./bitmap { Bitmap, Height, Width }
 import ./calibration
 import ./rig { Controller, Recovery }
@@ -101,13 +101,14 @@ spec fn has_recovered(valve: rig.Valve, tick: Int, lags: [MeasuredLag], recovery
     }
 }
 
-// Shows the picture on the leftmost valves. If it's the last on its timer, this leaves the curtain
+// Plays the picture on the leftmost valves. `ends_timer` says that no later picture shares its
+// timer, as after a show's last picture or any picture outside a show. This then leaves the curtain
 // settled, and the next picture restarts the timer.
-pub fn Firmware.show(edit self, picture: Bitmap, instant: Instant, is_last: Bool) -> Schedule {
+pub fn Firmware.play(edit self, picture: Bitmap, instant: Instant, ends_timer: Bool) -> Schedule {
   require picture.width <= @lags.size
   require instant >= earliest_after(@previous, picture.height, @recovery)
   claim @lags == old @lags, @recovery == old @recovery
-  claim if is_last { @previous is none } else { @previous == instant }
+  claim if ends_timer { @previous is none } else { @previous == instant }
   claim result.accounts_for(picture)
   claim result.hits_its_pixels(@lags)
   claim result.lets_valves_recover(@lags, @recovery)
@@ -131,7 +132,7 @@ pub fn Firmware.show(edit self, picture: Bitmap, instant: Instant, is_last: Bool
 
   // No valve is fired before it has recovered, and the next timer finds the curtain settled.
   claim before Controller.fire(valve, tick) { has_recovered(valve, tick, old @lags, old @recovery) }
-  claim if is_last { timing.has_settled() }
+  claim if ends_timer { timing.has_settled() }
 
   // The same goes for the triggers of earlier pictures on this timer, and their drops have all
   // fallen for the 782,062 microseconds to the pool by this picture's flash.
@@ -149,7 +150,7 @@ pub fn Firmware.show(edit self, picture: Bitmap, instant: Instant, is_last: Bool
   }
 
   claim before Controller.restart_timer() { (old @unsettled).is_empty() }
-  claim if not is_last {
+  claim if not ends_timer {
     @unsettled
       == old @unsettled + Controller.fire.calls.map(call => (call.args.valve, Int(call.args.tick)))
   }
@@ -173,11 +174,11 @@ pub fn Firmware.show(edit self, picture: Bitmap, instant: Instant, is_last: Bool
   }
 
   if @previous is none { Controller.restart_timer() }
-  play(plan.fired, instant)
-  if is_last { Controller.wait_until(u32(instant + settle_ticks)) }
-  @previous = if is_last { none } else { instant }
+  send_to_controller(plan.fired, instant)
+  if ends_timer { Controller.wait_until(u32(instant + settle_ticks)) }
+  @previous = if ends_timer { none } else { instant }
   @unsettled = proof_only(
-    if is_last {
+    if ends_timer {
       []
     } else {
       @unsettled + plan.fired.map(shot => (shot.valve, instant - shot.lead))
@@ -186,7 +187,7 @@ pub fn Firmware.show(edit self, picture: Bitmap, instant: Instant, is_last: Bool
   plan
 }
 
-fn play(shots: [Shot], instant: Instant) {
+fn send_to_controller(shots: [Shot], instant: Instant) {
   // No trigger falls before the timer's start.
   proved require every shot in shots { shot.lead <= instant }
 

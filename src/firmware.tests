@@ -26,7 +26,7 @@ test "one picture after another forms in the air" (seed: u64, recovery: Recovery
     density = random_density(edit rng)
     picture = Bitmap.drawn_by(rng.between(7, 8), height, (_, _) => rng.chance(density))
     instant = max(earliest_instant(height), if rng.chance(0.5) { late } else { 0 })
-    plan = with Controller = edit curtain { firmware.show(picture, instant, is_last: true) }
+    plan = with Controller = edit curtain { firmware.play(picture, instant, ends_timer: true) }
     expect_faithful(picture, curtain, plan.skipped)
   }
 }
@@ -43,7 +43,10 @@ test "pictures that share a timer form in the air, however close" (seed: u64, re
     picture =
       Bitmap.drawn_by(rng.between(7, 8), height, (_, row) => row == edge or rng.chance(density))
     instant = earliest_after(firmware.previous, height, rating)
-    plan = with Controller = edit curtain { firmware.show(picture, instant, is_last: at % 4 == 3) }
+    plan = with Controller = edit curtain {
+      firmware.play(picture, instant, ends_timer: at % 4 == 3)
+    }
+
     expect_faithful(picture, curtain, plan.skipped)
     expect plan == Timetable(firmware.lags[..picture.width], rating, height).schedule(picture)
   }
@@ -65,7 +68,7 @@ fn random_density(edit rng: random.Rng) -> F64 {
 // Plays the shots on a new curtain, and returns the worst error.
 fn error_of(shots: [Shot]) -> F64? {
   var curtain = Curtain(20, 0, 1)
-  with Controller = edit curtain { play(shots, 100_000) }
+  with Controller = edit curtain { send_to_controller(shots, 100_000) }
   snapshot.worst_error(curtain.photo, shots)
 }
 

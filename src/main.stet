@@ -20,7 +20,7 @@ import ./trigger_list
 
 // Only these two drive the valves. Neither restarts the timer until the curtain has settled, so no
 // valve is still recovering then.
-claim never uses Controller except [Firmware.calibrate, Firmware.show]
+claim never uses Controller except [Firmware.calibrate, Firmware.play]
 
 // A lag is only known from the calibration run.
 claim never uses Curtain.true_lag
@@ -32,11 +32,11 @@ claim before Curtain.new(_, recovery, seed) {
   }
 }
 
-claim before Firmware.show(firmware, _, _) {
+claim before Firmware.play(firmware, _, _) {
   any cli.read<Options> returned options { firmware.recovery == options.recovery.micros() }
 }
 
-claim before Firmware.show(firmware, picture, instant) {
+claim before Firmware.play(firmware, picture, instant) {
   any cli.read<Options> returned options {
     is_as_asked(options, firmware.previous, picture, instant)
   }
@@ -45,15 +45,15 @@ claim before Firmware.show(firmware, picture, instant) {
 // Whether the next picture is at just the time that was asked for, on the right timer: a show's
 // starts once, and otherwise each picture has its own.
 spec fn is_as_asked(options: Options, previous: Instant?, picture: Bitmap, instant: Int) -> Bool {
-  shown = Firmware.show.calls.size
+  played = Firmware.play.calls.size
   is_show = options.show
     or options.gap is not none
     or options.cues is not none
     or options.repeat is not none
     or options.csv
-  (previous is not none) == (is_show and shown > 0)
+  (previous is not none) == (is_show and played > 0)
     and if options.cues is not none {
-      last cue_file.parse returned cues and shown < cues.size and cues[shown] == instant
+      last cue_file.parse returned cues and played < cues.size and cues[played] == instant
     } else if previous is some(earlier) {
       match options.gap {
         some(gap) => (instant - earlier) * 10 == gap.micros()
@@ -65,7 +65,7 @@ spec fn is_as_asked(options: Options, previous: Instant?, picture: Bitmap, insta
 }
 
 // No picture is found to be too large or too late once the water is running.
-claim before Exhibit.show(exhibit, _, picture, instant, _) {
+claim before Exhibit.play(exhibit, _, picture, instant, _) {
   picture.width <= exhibit.firmware.lags.size
     and instant >= firmware.earliest_after(
       exhibit.firmware.previous, picture.height, exhibit.firmware.recovery,
@@ -89,23 +89,23 @@ fn Exhibit.new(valves: Width, recovery: Recovery, seed: u64) -> Exhibit {
   Exhibit { firmware: calibrated, curtain }
 }
 
-// Shows the picture, and returns its part of the output, which goes below any heading.
-fn Exhibit.show(
+// Plays the picture, and returns its part of the output, which goes below any heading.
+fn Exhibit.play(
   edit self,
   heading: Str,
   picture: Bitmap,
   instant: Instant,
-  is_last: Bool,
+  ends_timer: Bool,
   options: Options,
 ) -> Text {
   // The photo has passed its check, against the schedule that was played.
-  claim last Firmware.show returned plan and snapshot.is_faithful(@curtain.photo, plan.fired)
+  claim last Firmware.play returned plan and snapshot.is_faithful(@curtain.photo, plan.fired)
 
   // The text ends with a list of the pixels that got no drop. With --csv, any such list has been
   // written to standard error instead, and that's all that can fail.
   claim fails == (options.csv and Stderr.write returned :failed(_))
   claim if succeeds {
-    last Firmware.show returned plan
+    last Firmware.play returned plan
       and plan.accounts_for(picture)
       and if not options.csv {
         skip_list.ends_with_list(result, plan.skipped)
@@ -119,25 +119,25 @@ fn Exhibit.show(
   // The snapshot is taken from the photo, and has a drop at each pixel that was fired, and no
   // other.
   claim if succeeds and not (options.csv or options.quiet or options.braille) {
-    last Firmware.show returned plan
+    last Firmware.play returned plan
       and last Snapshot.text(seen) returned drawn
       and seen.shows(picture, plan.fired)
       and result.contains(drawn)
   }
 
-  // With --csv, the text is just what `Firmware.show` claims to have sent to the controller.
-  claim Firmware.show.calls.size == 1
+  // With --csv, the text is just what `Firmware.play` claims to have sent to the controller.
+  claim Firmware.play.calls.size == 1
   claim if succeeds and options.csv {
-    last Firmware.show(_, _, flashed) returned plan
+    last Firmware.play(_, _, flashed) returned plan
       and result
         == trigger_list.wording(plan.fired.map(shot => (shot.valve, flashed - shot.lead)), flashed)
   }
 
   claim @firmware.lags == old @firmware.lags, @firmware.recovery == old @firmware.recovery
-  claim if is_last { @firmware.previous is none } else { @firmware.previous == instant }
+  claim if ends_timer { @firmware.previous is none } else { @firmware.previous == instant }
 
   // allow(slow-guard): checking the instant takes one square root for each picture.
-  plan = with Controller = edit @curtain { @firmware.show(picture, instant, is_last) }
+  plan = with Controller = edit @curtain { @firmware.play(picture, instant, ends_timer) }
   worst = snapshot.checked_error(@curtain.photo, plan.fired)
   @drops += plan.fired.size
   @skips += plan.skipped.size
@@ -173,30 +173,30 @@ fn write_stderr(text: Str) {
 }
 
 spec fn has_written_each_picture() -> Bool {
-  after Exhibit.show returned text { Stdout.write(text.bytes) called }
+  after Exhibit.play returned text { Stdout.write(text.bytes) called }
 }
 
 // Whether nothing has been printed but the list's header, and then each picture's text.
 spec fn has_printed_bare_list() -> Bool {
-  io.printed() == "tick,event,valve\n" + Exhibit.show.calls.flat_map(call => text_of(call))
+  io.printed() == "tick,event,valve\n" + Exhibit.play.calls.flat_map(call => text_of(call))
 }
 
-spec fn text_of(call: CallOf<Exhibit.show>) -> [u8] {
+spec fn text_of(call: CallOf<Exhibit.play>) -> [u8] {
   if call.result is some(text) { text.bytes } else { [] }
 }
 
-// Shows a series of `count` pictures, which take turns at the heights, and are at most `widest`.
-fn show_all(
+// Plays a series of `count` pictures, which take turns at the heights, and are at most `widest`.
+fn play_series(
   options: Options,
   count: Count,
   widest: Width,
   heights: Heights,
   next: fn(Int) -> Bitmap,
 ) {
-  // Each picture's text is written before the next picture is shown, and so is the last one's.
-  claim before Exhibit.show { has_written_each_picture() }
+  // Each picture's text is written before the next picture is played, and so is the last one's.
+  claim before Exhibit.play { has_written_each_picture() }
   claim if succeeds { has_written_each_picture() }
-  claim if succeeds { Exhibit.show.calls.size == count * (options.repeat else 1) }
+  claim if succeeds { Exhibit.play.calls.size == count * (options.repeat else 1) }
   claim if succeeds and options.csv { has_printed_bare_list() }
 
   // It's the times that were given that are judged, so no others can cause a refusal.
@@ -215,7 +215,7 @@ fn show_all(
   var exhibit = Exhibit(widest, recovery, options.seed)
   io.with_stdout(add => {
     add(if options.csv { trigger_list.header } else { report.calibration(exhibit.firmware.lags) })
-    exhibit.show_each(chosen, count, options, next, add)
+    exhibit.play_each(chosen, count, options, next, add)
     if not options.csv and chosen is :show(instants) {
       last = instants[instants.size - 1]
       add("\n" + report.totals(instants.size, exhibit.drops, exhibit.skips, last))
@@ -223,8 +223,8 @@ fn show_all(
   })
 }
 
-// Shows and prints each picture. A show goes round the series until it has had each instant.
-fn Exhibit.show_each(
+// Plays and prints each picture. A show goes round the series until it has had each instant.
+fn Exhibit.play_each(
   edit self,
   chosen: Instants,
   count: Count,
@@ -237,15 +237,15 @@ fn Exhibit.show_each(
 
   played = if chosen is :show(instants) { instants.size } else { count }
   for index in 0..played {
-    invariant Exhibit.show.calls.size == index
-    invariant Firmware.show.calls.size == index
+    invariant Exhibit.play.calls.size == index
+    invariant Firmware.play.calls.size == index
     invariant if chosen is :show(instants) and 0 < index < played {
       @firmware.previous == instants[index - 1]
     } else {
       @firmware.previous is none
     }
 
-    (instant, is_last) = match chosen {
+    (instant, ends_timer) = match chosen {
       :apart(instant) => (instant, true)
       :show(instants) => (instants[index], index == played - 1)
     }
@@ -254,7 +254,7 @@ fn Exhibit.show_each(
     heading =
       "Picture {index + 1}, {picture.width} by {picture.height}, at {rig.duration(instant)}\n"
     if not options.csv { add("\n{heading}") }
-    add(@show(heading, picture, instant, is_last, options))
+    add(@play(heading, picture, instant, ends_timer, options))
   }
 }
 
@@ -264,19 +264,19 @@ fn read_pictures(file: cli.FileOrDash) -> List<Bitmap> {
 }
 
 fn print_file(options: Options, file: cli.FileOrDash) {
-  // The file's pictures are shown in order, once for each repeat.
+  // The file's pictures are played in order, once for each repeat.
   claim before picture_file.parse(input) {
     last io.Reader.read_all returned contents and contents == input
   }
 
-  claim before Exhibit.show(_, _, picture, _, _) {
+  claim before Exhibit.play(_, _, picture, _, _) {
     last picture_file.parse returned parsed
-      and parsed.get(Exhibit.show.calls.size % parsed.size) == picture
+      and parsed.get(Exhibit.play.calls.size % parsed.size) == picture
   }
 
   claim if succeeds {
     last picture_file.parse returned parsed
-      and Exhibit.show.calls.size == parsed.size * (options.repeat else 1)
+      and Exhibit.play.calls.size == parsed.size * (options.repeat else 1)
   }
 
   // The times only have to suit the pictures that are in the file, and a show's first instant only
@@ -298,11 +298,11 @@ fn print_file(options: Options, file: cli.FileOrDash) {
   pictures = read_pictures(file)
   widest = pictures.map(picture => picture.width).max() else panic("there's a picture")
   heights = pictures.map(picture => picture.height)
-  show_all(options, pictures.size, widest, heights, index => pictures[index])
+  play_series(options, pictures.size, widest, heights, index => pictures[index])
 }
 
 fn print_drawings(options: Options, drawing: Drawing) {
-  show_all(options, drawing.count, drawing.valves, [drawing.rows], frame => {
+  play_series(options, drawing.count, drawing.valves, [drawing.rows], frame => {
     shape = drawing.shape else Shape.all[frame % Shape.all.size]
     gallery.draw(shape, frame, drawing.valves, drawing.rows)
   })
@@ -322,8 +322,8 @@ fn main() -> u8 {
   claim never uses Random
   claim never uses Clock
 
-  // A faulty valve exits with 1, and no picture is shown on it.
-  claim if Firmware.calibrate failed _ { result == 1 and Firmware.show never called }
+  // A faulty valve exits with 1, and no picture is played on it.
+  claim if Firmware.calibrate failed _ { result == 1 and Firmware.play never called }
 
   // A refusal exits with 2, before any water falls.
   claim if run failed Refusal { .. } { result == 2 and Firmware.calibrate never called }

@@ -220,8 +220,8 @@ test "an exhibit's curtain holds each valve to the recovery time that was given"
   expect tasks.isolated(() => fire_twice(20_000, 2_094)) fails _
 }
 
-// Shows a picture's bottom row on these valves, with firmware that measured those of seed 1.
-fn show_on_valves(seed: u64) -> Text {
+// Plays a picture's bottom row on these valves, with firmware that measured those of seed 1.
+fn play_on_valves(seed: u64) -> Text {
   var exhibit = Exhibit { firmware: Exhibit(8, 0, 1).firmware, curtain: Curtain(8, 0, seed) }
   command = Command.draw(Drawing { shape: none })
   options = Options {
@@ -237,13 +237,13 @@ fn show_on_valves(seed: u64) -> Text {
     command,
   }
 
-  exhibit.show("", Bitmap.drawn_by(8, 128, (_, row) => row == 127), 100_000, true, options)
+  exhibit.play("", Bitmap.drawn_by(8, 128, (_, row) => row == 127), 100_000, true, options)
 }
 
 test "a picture is stopped if the valves have changed since their calibration" {
-  expect show_on_valves(1).starts_with("Released 8 drops.")
+  expect play_on_valves(1).starts_with("Released 8 drops.")
   sim.allow_panics(1)
-  expect tasks.isolated(() => show_on_valves(2)) fails _
+  expect tasks.isolated(() => play_on_valves(2)) fails _
 }
 
 test "each fault in a file is explained" with scenarios {

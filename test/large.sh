@@ -4,6 +4,7 @@ set -eu
 
 # Checks that the output has this many pictures, and that the drops in its snapshots and the pixels
 # in its lists of skips add up to this many. With no total, they only have to match the summaries.
+# No picture's worst error may be over 1 mm, and a show's last line has to have the right totals.
 check() {
   awk -v pictures="$1" -v pixels="${2:-}" '
     /^Picture / { seen++ }
@@ -11,11 +12,11 @@ check() {
     /^Released / { gsub(/,/, "", $2); released += $2; if ($6 > 1) inaccurate++ }
     /^Skipped / { gsub(/,/, "", $2); skipped += $2 }
     /^  row / { for (i = 4; i <= NF; i++) listed += split($i, ends, "-") == 2 ? ends[2] - ends[1] + 1 : 1 }
-    /^Show of / { gsub(/,/, ""); if ($3 != seen || $5 != released || $7 != skipped) inaccurate++ }
+    /^Show of / { gsub(/,/, ""); if ($3 != seen || $5 != released || $7 != skipped) wrong_totals++ }
     END {
       print seen " pictures: " drawn " of " released " drops drawn, " listed " of " skipped " skips listed"
-      exit !(seen == pictures && drawn > 0 && drawn == released && listed == skipped && !inaccurate \
-        && (pixels == "" || drawn + listed == pixels))
+      exit !(seen == pictures && drawn > 0 && drawn == released && listed == skipped \
+        && !inaccurate && !wrong_totals && (pixels == "" || drawn + listed == pixels))
     }' out
 }
 

@@ -1,6 +1,7 @@
 #!/bin/sh
-# Shows pictures whose times add up to more microseconds than 64 bits hold. It takes about five
-# minutes, so the gate leaves it out. Run it as `PROGRAM=tmp/waterfall slow/long_show.sh`.
+# Plays 215 million pictures, each on its own timer, whose times add up to more microseconds than 64
+# bits hold. It takes about nine minutes, so the gate leaves it out. Run it as
+# `PROGRAM=tmp/waterfall slow/many_timers.sh`.
 set -eu
 
 ending=$("$PROGRAM" draw --count 215000000 --valves 1 --rows 1 --shape heart --at 42948s | tail -5)
