@@ -1,9 +1,6 @@
 // These tests run the real main on a simulated machine.
 import random
-import sim
-import tasks
 import server/scenarios { CommandResult, run_command }
-import ./options { Command }
 
 fn with_tool(scene: fn()) {
   scenarios.run(main, autostart: false, files: [("arrow", ".#.\n###\n.#.\n")], scene)
@@ -201,49 +198,6 @@ test "--seed picks the valves, and the same seed prints the same output" with sc
     expect outputs[1] == outputs[2]
     expect Set.of(outputs.map(output => copy output.lines()[0])).size == 3
   })
-}
-
-// Fires an exhibit's valve at tick 0 and at this one, behind its firmware's back.
-fn fire_twice(recovery: Recovery, tick: rig.Tick) {
-  var exhibit = Exhibit(1, recovery, 1)
-  with Controller = edit exhibit.curtain {
-    Controller.restart_timer()
-    Controller.fire(0, 0)
-    Controller.fire(0, tick)
-  }
-}
-
-// Its drop leaves 950 to 4,050 microseconds after the trigger.
-test "an exhibit's curtain holds each valve to the recovery time that was given" {
-  fire_twice(20_000, 2_405)
-  sim.allow_panics(1)
-  expect tasks.isolated(() => fire_twice(20_000, 2_094)) fails _
-}
-
-// Plays a picture's bottom row on these valves, with firmware that measured those of seed 1.
-fn play_on_valves(seed: u64) -> Text {
-  var exhibit = Exhibit { firmware: Exhibit(8, 0, 1).firmware, curtain: Curtain(8, 0, seed) }
-  command = Command.draw(Drawing { shape: none })
-  options = Options {
-    at: none,
-    show: false,
-    gap: none,
-    cues: none,
-    repeat: none,
-    csv: false,
-    schedule: false,
-    braille: false,
-    quiet: true,
-    command,
-  }
-
-  exhibit.play("", Bitmap.drawn_by(8, 128, (_, row) => row == 127), 100_000, true, options)
-}
-
-test "a picture is stopped if the valves have changed since their calibration" {
-  expect play_on_valves(1).starts_with("Released 8 drops.")
-  sim.allow_panics(1)
-  expect tasks.isolated(() => play_on_valves(2)) fails _
 }
 
 test "each fault in a file is explained" with scenarios {

@@ -4,6 +4,7 @@ import ./bitmap { Height, Width }
 import ./gallery { Shape }
 import ./instants
 import ./pacing { Count, InstantTime, WholeTicks }
+import ./report
 import ./rig
 
 // Times a simulated water curtain's valves, so that falling drops form a picture for one instant.
@@ -33,6 +34,13 @@ pub fn Options.times(self) -> instants.Request {
   if not @is_show() { return :apart(at) }
   if @cues is some(file) { return :cued(file) }
   if @gap is some(gap) { :even(at, gap) } else { :closest(at) }
+}
+
+pub fn Options.layout(self) -> report.Layout {
+  report.Layout {
+    lists_triggers: @schedule,
+    snapshot: if @quiet { :left_out } else if @braille { :braille } else { :full_size },
+  }
 }
 
 pub type Command =
