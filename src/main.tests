@@ -1,6 +1,9 @@
 // These tests run the real main on a simulated machine.
 import random
 import server/scenarios { CommandResult, run_command }
+import ./testing/samples {
+  Format, Pace, Pixel, Sample, random_sample, random_series, write_pictures,
+}
 
 fn with_tool(scene: fn()) {
   scenarios.run(main, autostart: false, files: [("arrow", ".#.\n###\n.#.\n")], scene)
@@ -693,47 +696,6 @@ test "a wider picture in the file doesn't change what another skips" with scenar
 }
 
 // What follows judges the command by its file and its output alone, and uses none of its code.
-type Pixel = (Int, Int)  // a column and a row
-data Sample { width: Int, height: Int, lit: Set<Pixel> }
-type Format = sketch | plain_pbm | raw_pbm
-
-// Mostly tall and dense, so that pixels are skipped.
-fn random_sample(edit rng: random.Rng) -> Sample {
-  (width, height) = (rng.between(1, 11), min(rng.between(1, 160), 128))
-  density = rng.float().sqrt()
-  var lit = Set<Pixel>()
-  for at in 0..width * height {
-    if rng.chance(density) { lit.add((at % width, at / width)) }
-  }
-
-  Sample { width, height, lit }
-}
-
-fn Sample.written(self, format: Format) -> List<u8> {
-  var file = concat([
-    match format {
-      :sketch => "\n"
-      :plain_pbm => "P1\n# a comment\n{@width} {@height}\n"
-      :raw_pbm => "P4 {@width} {@height}\n"
-    },
-  ])
-
-  for row in 0..@height {
-    pixels = List.filled_by(@width, column => @lit.has((column, row)))
-    match format {
-      :sketch => file.extend(pixels.map(is_lit => if is_lit { "#" } else { "." }).join("") + "\n")
-      :plain_pbm => file.extend(pixels.map(is_lit => "{Int(is_lit)}").join(" ") + "\n")
-      :raw_pbm => for eight in pixels.chunks(8) {
-        var byte: u8 = 0xff  // The padding is black, and has to be ignored.
-        for bit, is_lit in eight { byte ^= u8(Int(not is_lit)) << (7 - bit) }
-        file.push(byte)
-      }
-    }
-  }
-
-  file
-}
-
 fn number(text: Str) -> Int { text.replace(",", "").to_int() else panic("it's a number") }
 
 fn drops_in_text(lines: [Str]) -> List<Pixel> {
@@ -829,7 +791,7 @@ test "each pixel of a file is drawn or listed, just once" (
   flags = "--schedule --seed {seed} --recovery {recovery}us"
     + if is_braille { " --braille" } else { "" }
   with_tool(() => {
-    scenarios.write_file("samples", samples.flat_map(sample => sample.written(format)))
+    write_pictures("samples", samples, format)
     ran = run_command("print samples {flags}")
     parts = ran.stdout.split_text("\nPicture ").list()[1..]
     expect ran.exit_code == 0 and parts.size == samples.size
@@ -839,49 +801,6 @@ test "each pixel of a file is drawn or listed, just once" (
       expect_accounted_for(sample, lines, recovery, is_braille)
     }
   })
-}
-
-// The earliest --at that a picture allows alone, in microseconds. The slowest valve that can pass
-// its calibration has a lag of 4,055.
-fn earliest_alone(sample: Sample) -> Int {
-  fall = (1e6 * (F64(180 + 20 * sample.height) / 4905.0).sqrt()).floor().to_int()
-    else panic("it's finite")
-  (fall + 4_055 + 5) / 10 * 10
-}
-
-fn gap_before(sample: Sample, recovery: Int) -> Int {
-  max(581_000, earliest_alone(sample) + max(recovery - 200_000, 0)).round_up(10)
-}
-
-type Pace = closest | even | cued
-
-// Returns a show's instants, which are mostly as early as they can be, and the options for them.
-fn random_timing(
-  edit rng: random.Rng,
-  pace: Pace,
-  played: [Sample],
-  recovery: Int,
-) -> (List<Int>, Text) {
-  gaps = played[1..].map(sample => gap_before(sample, recovery))
-  even_gap = (gaps.max() else 0) + 10 * rng.below(2)
-  var instants: List<Int> = [earliest_alone(played[0]) + 10 * rng.below(2)]
-  for at, least in gaps {
-    instants.push(
-      instants[at] + match pace {
-        :closest => least
-        :even => even_gap
-        :cued => least + if rng.chance(0.3) { 10 * rng.below(100_000_000) } else { 0 }
-      }
-    )
-  }
-
-  options = match pace {
-    :closest => "--at {instants[0]}us"
-    :even => "--at {instants[0]}us --every {even_gap}us"
-    :cued => "--cues cues"
-  }
-
-  (instants, options)
 }
 
 // A trigger's line is the only kind that starts with a number, which is its time.
@@ -901,18 +820,12 @@ test "a show keeps its times, and otherwise prints what its pictures do apart" (
   seed: u64,
   pace: Pace,
 ) with scenarios {
-  var rng = random.new(seed)
-  samples = List.filled_by(rng.between(1, 3), _ => random_sample(edit rng))
-  repeats = rng.between(1, 2)
-  played = List.filled_by(samples.size * repeats, at => samples[at % samples.size])
-  recovery = rng.below(if rng.chance(0.5) { 500_001 } else { 5_000 })
-  (instants, options) = random_timing(edit rng, pace, played, recovery)
-  flags = "--schedule --seed {seed} --recovery {recovery}us"
+  series = random_series(seed, pace)
+  flags = "--schedule {series.valve_options}"
   with_tool(() => {
-    scenarios.write_file("series", samples.flat_map(sample => sample.written(:sketch)))
-    scenarios.write_file("played", played.flat_map(sample => sample.written(:sketch)))
-    scenarios.write_file("cues", instants.map(instant => "{instant}us\n").join(""))
-    ran = run_command("print series {flags} {options} --repeat {repeats}")
+    series.write_files()
+    write_pictures("played", series.played)
+    ran = run_command("print series {flags} {series.time_options} --repeat {series.repeats}")
     (pictures, totals) = ran.stdout.cut_text("\nShow of ")
     expect ran.exit_code == 0
     expect without_times(pictures.lines())
@@ -921,19 +834,20 @@ test "a show keeps its times, and otherwise prints what its pictures do apart" (
     var ready = Map<Int, Int>(), drops = 0
     for at, part in pictures.split_text("\nPicture ").list()[1..] {
       lines = part.lines()
-      expect lines[0].ends_with(", at {instants[at] * 1us}")
+      expect lines[0].ends_with(", at {series.instants[at] * 1us}")
       drops += checked_triggers(
         lines[1..].filter(line => is_trigger(line)),
-        instants[at],
-        recovery,
+        series.instants[at],
+        series.recovery,
         edit ready,
       ).size
     }
 
-    skips = played.sum(sample => sample.lit.size) - drops
-    empty = (instants[played.size - 1] + 581_000) * 1us
+    count = series.played.size
+    skips = series.played.sum(sample => sample.lit.size) - drops
+    empty = (series.instants[count - 1] + 581_000) * 1us
     expect totals
-      == "{played.size.with_noun("picture")}: {drops.with_noun("drop")}, "
+      == "{count.with_noun("picture")}: {drops.with_noun("drop")}, "
         + "{skips.with_noun("pixel")} skipped. The curtain is empty at {empty}.\n"
   })
 }
@@ -962,19 +876,16 @@ test "--csv has just what the same show plays and skips, and never goes backward
   seed: u64,
   pace: Pace,
 ) with scenarios {
-  var rng = random.new(seed)
-  samples = List.filled_by(rng.between(1, 3), _ => random_sample(edit rng))
-  repeats = rng.between(1, 2)
-  played = List.filled_by(samples.size * repeats, at => samples[at % samples.size])
-  recovery = rng.below(if rng.chance(0.5) { 500_001 } else { 5_000 })
-  (instants, options) = random_timing(edit rng, pace, played, recovery)
-  command = "print series {options} --seed {seed} --recovery {recovery}us"
-    + if repeats > 1 { " --repeat {repeats}" } else { "" }
+  series = random_series(seed, pace)
+
+  // --repeat is left out where it can be, so that --csv has to make the show by itself.
+  command = "print series {series.time_options} {series.valve_options}"
+    + if series.repeats > 1 { " --repeat {series.repeats}" } else { "" }
   with_tool(() => {
-    scenarios.write_file("series", samples.flat_map(sample => sample.written(:sketch)))
-    scenarios.write_file("cues", instants.map(instant => "{instant}us\n").join(""))
+    series.write_files()
     listed = run_command("{command} --csv")
-    expect listed == cut_from_schedule(run_command("{command} --show --schedule").stdout, instants)
+    scheduled = run_command("{command} --show --schedule")
+    expect listed == cut_from_schedule(scheduled.stdout, series.instants)
     expect listed.stdout.lines()[1..].map(line => number(line.cut(',').0)).is_sorted()
   })
 }
@@ -997,25 +908,14 @@ test "a picture fires and skips just what it does alone, in any file or show" (
   seed: u64,
   pace: Pace?,
 ) with scenarios {
-  var rng = random.new(seed)
-  samples = List.filled_by(rng.between(2, 3), _ => random_sample(edit rng))
-  repeats = if pace is none { 1 } else { rng.between(1, 2) }
-  played = List.filled_by(samples.size * repeats, at => samples[at % samples.size])
-  recovery = rng.below(if rng.chance(0.2) { 500_001 } else { 5_000 })
-  var instants = List.filled(played.size, 1_000_000), options = ""
-  if pace is some(chosen) {
-    (paced, times) = random_timing(edit rng, chosen, played, recovery)
-    instants = paced
-    options = "{times} --repeat {repeats}"
-  }
-
-  flags = "--schedule -q --seed {seed} --recovery {recovery}us"
+  series = random_series(seed, pace, fewest_pictures: 2, chance_of_slow_valves: 0.2)
+  show = if pace is none { "" } else { "{series.time_options} --repeat {series.repeats}" }
+  flags = "--schedule -q {series.valve_options}"
   with_tool(() => {
-    scenarios.write_file("series", samples.flat_map(sample => sample.written(:sketch)))
-    scenarios.write_file("cues", instants.map(instant => "{instant}us\n").join(""))
-    together = plans_in(run_command("print series {flags} {options}").stdout, instants)
-    for at, sample in played {
-      scenarios.write_file("alone", sample.written(:sketch))
+    series.write_files()
+    together = plans_in(run_command("print series {flags} {show}").stdout, series.instants)
+    for at, sample in series.played {
+      write_pictures("alone", [sample])
       expect [together[at]] == plans_in(run_command("print alone {flags}").stdout, [1_000_000])
     }
   })
