@@ -68,7 +68,7 @@ claim before Exhibit.play(exhibit, picture, instant, _) {
     )
 }
 
-fn main() -> u8 {
+pub fn main() -> u8 {
   // So the same command and seed always print the same output.
   claim never uses Random
   claim never uses Clock

@@ -1,13 +1,6 @@
 // These tests run the real main on a simulated machine.
-import random
 import server/scenarios { CommandResult, run_command }
-import ./testing/samples {
-  Format, Pace, Pixel, Sample, random_sample, random_series, write_pictures,
-}
-
-fn with_tool(scene: fn()) {
-  scenarios.run(main, autostart: false, files: [("arrow", ".#.\n###\n.#.\n")], scene)
-}
+import ./testing/tool { with_tool }
 
 fn refusal(message: Str) -> CommandResult {
   CommandResult { exit_code: 2, stderr: "waterfall: {message}\n" }
@@ -691,232 +684,6 @@ test "a wider picture in the file doesn't change what another skips" with scenar
         "Skipped 1 pixel while valves recovered:",
         "  row 31: column 11",
       ]
-    }
-  })
-}
-
-// What follows judges the command by its file and its output alone, and uses none of its code.
-fn number(text: Str) -> Int { text.replace(",", "").to_int() else panic("it's a number") }
-
-fn drops_in_text(lines: [Str]) -> List<Pixel> {
-  var drops = List<Pixel>()
-  for row, line in lines {
-    for at, byte in line.bytes {
-      expect byte == ' ' or (byte == 'O' and at % 2 == 0)
-      if byte == 'O' { drops.push((at / 2, row)) }
-    }
-  }
-
-  drops
-}
-
-// Unicode numbers a braille character's dots down the left, down the right, and along the bottom.
-const dots: List<Pixel> = [(0, 0), (0, 1), (0, 2), (1, 0), (1, 1), (1, 2), (0, 3), (1, 3)]
-
-fn drops_in_braille(lines: [Str]) -> List<Pixel> {
-  var drops = List<Pixel>()
-  for down, line in lines {
-    for across, cell in line.char_list() {
-      for bit, (column, row) in dots {
-        if (Int(cell) >> bit) & 1 == 1 { drops.push((2 * across + column, 4 * down + row)) }
-      }
-    }
-  }
-
-  drops
-}
-
-fn listed_skips(lines: [Str]) -> List<Pixel> {
-  var skips = List<Pixel>()
-  for line in lines {
-    words = line.words().list()
-    row = number(words[1].trim_suffix(":"))
-    for range in words[3..] {
-      (first, last) = range.cut('-')
-      for column in number(first)..=number(last else first) { skips.push((column, row)) }
-    }
-  }
-
-  skips
-}
-
-// Returns the pixels that the triggers are for, and expects each to be on time for the instant.
-// `ready` has the time when each valve has recovered. Times are in microseconds.
-fn checked_triggers(
-  lines: [Str],
-  instant: Int,
-  recovery: Int,
-  edit ready: Map<Int, Int>,
-) -> List<Pixel> {
-  var pixels = List<Pixel>(), previous = 0
-  for line in lines {
-    [time, valve, row, lag] = line.words().map(word => number(word.replace(".", ""))) else {
-      panic("a trigger has four numbers")
-    }
-
-    seconds = F64(instant - time - lag) / 1e6
-    expect (4905.0 * seconds * seconds - F64(200 + 20 * row)).abs() < 0.1
-    expect time >= previous and time >= (ready.get(valve) else 0)
-    ready[valve] = time + lag + 105 + recovery
-    previous = time
-    pixels.push((valve, row))
-  }
-
-  pixels
-}
-
-fn expect_accounted_for(sample: Sample, lines: [Str], recovery: Int, is_braille: Bool) {
-  nozzles = lines.find_where(line => line.starts_with("v")) else panic("there's a snapshot")
-  summary = nozzles + 1 + sample.height.ceil_div(if is_braille { 4 } else { 1 })
-  snapshot_lines = lines[nozzles + 1..summary]
-  drops = if is_braille { drops_in_braille(snapshot_lines) } else { drops_in_text(snapshot_lines) }
-  skips = listed_skips(lines[summary + 2..])
-
-  expect (drops + skips).sorted() == sample.lit.keys().sorted()
-  var ready = Map<Int, Int>()
-  expect checked_triggers(lines[2..nozzles], 1_000_000, recovery, edit ready).sorted()
-    == drops.sorted()
-  expect number(lines[summary].words().list()[1]) == drops.size
-  expect lines[summary + 1].starts_with(if skips.is_empty() { "No pixels" } else { "Skipped" })
-}
-
-test "each pixel of a file is drawn or listed, just once" (
-  seed: u64,
-  format: Format,
-  is_braille: Bool,
-) with scenarios {
-  var rng = random.new(seed)
-  samples = [random_sample(edit rng), random_sample(edit rng)]
-  recovery = rng.below(1 << rng.between(8, 18))
-  flags = "--schedule --seed {seed} --recovery {recovery}us"
-    + if is_braille { " --braille" } else { "" }
-  with_tool(() => {
-    write_pictures("samples", samples, format)
-    ran = run_command("print samples {flags}")
-    parts = ran.stdout.split_text("\nPicture ").list()[1..]
-    expect ran.exit_code == 0 and parts.size == samples.size
-    for i, sample in samples {
-      lines = parts[i].lines()
-      expect lines[0] == "{i + 1}, {sample.width} by {sample.height}, at 1s"
-      expect_accounted_for(sample, lines, recovery, is_braille)
-    }
-  })
-}
-
-// A trigger's line is the only kind that starts with a number, which is its time.
-fn is_trigger(line: Str) -> Bool { line.trim().get(0) is some(first) and first.is_digit() }
-
-fn without_times(lines: [Str]) -> List<Text> {
-  lines.map(
-    line => copy if is_trigger(line) {
-      line.trim().cut(' ').1 else ""
-    } else {
-      line.cut_text(", at ").0
-    }
-  )
-}
-
-test "a show keeps its times, and otherwise prints what its pictures do apart" (
-  seed: u64,
-  pace: Pace,
-) with scenarios {
-  series = random_series(seed, pace)
-  flags = "--schedule {series.valve_options}"
-  with_tool(() => {
-    series.write_files()
-    write_pictures("played", series.played)
-    ran = run_command("print series {flags} {series.time_options} --repeat {series.repeats}")
-    (pictures, totals) = ran.stdout.cut_text("\nShow of ")
-    expect ran.exit_code == 0
-    expect without_times(pictures.lines())
-      == without_times(run_command("print played {flags}").stdout.lines())
-
-    var ready = Map<Int, Int>(), drops = 0
-    for at, part in pictures.split_text("\nPicture ").list()[1..] {
-      lines = part.lines()
-      expect lines[0].ends_with(", at {series.instants[at] * 1us}")
-      drops += checked_triggers(
-        lines[1..].filter(line => is_trigger(line)),
-        series.instants[at],
-        series.recovery,
-        edit ready,
-      ).size
-    }
-
-    count = series.played.size
-    skips = series.played.sum(sample => sample.lit.size) - drops
-    empty = (series.instants[count - 1] + 581_000) * 1us
-    expect totals
-      == "{count.with_noun("picture")}: {drops.with_noun("drop")}, "
-        + "{skips.with_noun("pixel")} skipped. The curtain is empty at {empty}.\n"
-  })
-}
-
-// Does by hand what --csv is for: takes the list, and the skips, out of a show's --schedule.
-fn cut_from_schedule(output: Str, instants: [Int]) -> CommandResult {
-  var stdout = "tick,event,valve\n", stderr = ""
-  for at, part in output.cut_text("\nShow of ").0.split_text("\nPicture ").list()[1..] {
-    lines = part.lines()
-    for line in lines[1..].filter(line => is_trigger(line)) {
-      words = line.words().list()
-      stdout.add("{number(words[0].replace(".", "")) / 10},fire,{words[1]}\n")
-    }
-
-    expect lines[0].ends_with(", at {instants[at] * 1us}")
-    stdout.add("{instants[at] / 10},flash,\n")
-    if part.cut_text("\nSkipped ").1 is some(skips) {
-      stderr.add("Picture {lines[0]}\nSkipped {skips}")
-    }
-  }
-
-  CommandResult { stdout, stderr }
-}
-
-test "--csv has just what the same show plays and skips, and never goes backwards" (
-  seed: u64,
-  pace: Pace,
-) with scenarios {
-  series = random_series(seed, pace)
-
-  // --repeat is left out where it can be, so that --csv has to make the show by itself.
-  command = "print series {series.time_options} {series.valve_options}"
-    + if series.repeats > 1 { " --repeat {series.repeats}" } else { "" }
-  with_tool(() => {
-    series.write_files()
-    listed = run_command("{command} --csv")
-    scheduled = run_command("{command} --show --schedule")
-    expect listed == cut_from_schedule(scheduled.stdout, series.instants)
-    expect listed.stdout.lines()[1..].map(line => number(line.cut(',').0)).is_sorted()
-  })
-}
-
-// Returns each picture's triggers, counted back from its instant, and then its list of skips.
-fn plans_in(output: Str, instants: [Int]) -> List<List<Text>> {
-  parts = output.cut_text("\nShow of ").0.split_text("\nPicture ").list()[1..]
-  expect parts.size == instants.size
-  List.filled_by(parts.size, at => {
-    triggers = parts[at].lines()[1..].filter(line => is_trigger(line)).map(line => {
-      words = line.words().list()
-      "{instants[at] - number(words[0].replace(".", ""))}us early: {words[1..].join(" ")}"
-    })
-
-    triggers + [copy parts[at].cut_text(" allowed.\n").1 else panic("there's a summary")]
-  })
-}
-
-test "a picture fires and skips just what it does alone, in any file or show" (
-  seed: u64,
-  pace: Pace?,
-) with scenarios {
-  series = random_series(seed, pace, fewest_pictures: 2, chance_of_slow_valves: 0.2)
-  show = if pace is none { "" } else { "{series.time_options} --repeat {series.repeats}" }
-  flags = "--schedule -q {series.valve_options}"
-  with_tool(() => {
-    series.write_files()
-    together = plans_in(run_command("print series {flags} {show}").stdout, series.instants)
-    for at, sample in series.played {
-      write_pictures("alone", [sample])
-      expect [together[at]] == plans_in(run_command("print alone {flags}").stdout, [1_000_000])
     }
   })
 }
