@@ -530,28 +530,19 @@ test "--cues counts the repeats, needs its file, and goes with no other time" wi
   })
 }
 
-fn listing(lines: [Str]) -> CommandResult {
-  CommandResult { stdout: "tick,event,valve\n" + lines.join("\n") + "\n" }
+// What --csv prints: a list with these lines, and any report of skips.
+fn listing(lines: [Str], skips: Str = "") -> CommandResult {
+  CommandResult { stdout: "tick,event,valve\n" + lines.join("\n") + "\n", stderr: skips }
 }
 
 test "--csv lists each picture's triggers and then its flash" with scenarios {
   with_tool(() => {
     expect run_command("print - --csv", input: "#.#\n.#.\n")
       == listing(["78567,fire,1", "79495,fire,0", "79535,fire,2", "100000,flash,"])
-    expect run_command("print - --csv", input: "#.#\n.#.\n\n...\n\n##\n") == CommandResult {
-      stdout: """
-        tick,event,valve
-        78567,fire,1
-        79495,fire,0
-        79535,fire,2
-        100000,flash,
-        158100,flash,
-        195695,fire,0
-        195753,fire,1
-        216200,flash,
-
-        """,
-    }
+    expect run_command("print - --csv", input: "#.#\n.#.\n\n...\n\n##\n") == listing([
+      "78567,fire,1", "79495,fire,0", "79535,fire,2", "100000,flash,", "158100,flash,",
+      "195695,fire,0", "195753,fire,1", "216200,flash,",
+    ])
   })
 }
 
@@ -561,24 +552,11 @@ test "--csv follows --at, --every, --repeat and --seed" with scenarios {
       "print - --csv --every 2s --repeat 2 --at 500ms --seed 7",
       input: "#.\n##\n\n.#\n",
     )
-      == CommandResult {
-        stdout: """
-          tick,event,valve
-          28511,fire,0
-          28637,fire,1
-          29497,fire,0
-          50000,flash,
-          229623,fire,1
-          250000,flash,
-          428511,fire,0
-          428637,fire,1
-          429497,fire,0
-          450000,flash,
-          629623,fire,1
-          650000,flash,
-
-          """,
-      }
+      == listing([
+        "28511,fire,0", "28637,fire,1", "29497,fire,0", "50000,flash,", "229623,fire,1",
+        "250000,flash,", "428511,fire,0", "428637,fire,1", "429497,fire,0", "450000,flash,",
+        "629623,fire,1", "650000,flash,",
+      ])
   })
 }
 
@@ -632,43 +610,34 @@ test "--csv refuses what a show does, and then prints no header" with scenarios 
 
 test "with --csv, skipped pixels are reported on standard error" with scenarios {
   flags = each("", "-q")
+  skips = """
+    Picture 2, 2 by 128, at 957.44ms
+    Skipped 1 pixel while valves recovered:
+      row 126: column 0
+
+    """
   with_tool(() => {
     expect run_command("print - --csv --at 205.98ms {flags}", input: "##\n\n{tall}\n.#\n")
-      == CommandResult {
-        stdout: """
-          tick,event,valve
-          93,fire,0
-          151,fire,1
-          20598,flash,
-          20691,fire,0
-          20749,fire,1
-          75239,fire,0
-          95744,flash,
-          133397,fire,1
-          153844,flash,
-
-          """,
-        stderr: """
-          Picture 2, 2 by 128, at 957.44ms
-          Skipped 1 pixel while valves recovered:
-            row 126: column 0
-
-          """,
-      }
+      == listing(
+        [
+          "93,fire,0", "151,fire,1", "20598,flash,", "20691,fire,0", "20749,fire,1", "75239,fire,0",
+          "95744,flash,", "133397,fire,1", "153844,flash,",
+        ],
+        skips,
+      )
   })
 }
 
 test "with --csv, a picture's skips are reported each time that it's played" with scenarios {
   skips = "Skipped 1 pixel while valves recovered:\n  row 0: column 0\n"
   with_tool(() => {
-    expect run_command("print - --csv --recovery 12ms --repeat 2", input: "##\n#.\n")
-      == CommandResult {
-        ..listing([
-          "78509,fire,0", "79553,fire,1", "100000,flash,", "136609,fire,0", "137653,fire,1",
-          "158100,flash,",
-        ]),
-        stderr: "Picture 1, 2 by 2, at 1s\n{skips}Picture 2, 2 by 2, at 1.581s\n{skips}",
-      }
+    expect run_command("print - --csv --recovery 12ms --repeat 2", input: "##\n#.\n") == listing(
+      [
+        "78509,fire,0", "79553,fire,1", "100000,flash,", "136609,fire,0", "137653,fire,1",
+        "158100,flash,",
+      ],
+      "Picture 1, 2 by 2, at 1s\n{skips}Picture 2, 2 by 2, at 1.581s\n{skips}",
+    )
   })
 }
 
