@@ -30,7 +30,8 @@ pub fn print(
     add(calibration(exhibit.firmware.lags))
     var drops = 0, skips = 0
     exhibit.play_each(chosen, count, picture_at, played => {
-      add("\n{heading(played)}")
+      add("\n")
+      add(heading(played))
       add(picture_text(played, layout))
       drops += played.plan.fired.size
       skips += played.plan.skipped.size
