@@ -1,10 +1,23 @@
 # waterfall
 
-Times a simulated water curtain's valves so that the falling drops form a picture for one instant.
-It measures each valve's lag in a calibration run, works backwards from the instant to find when
-each drop must leave, plays that schedule through the curtain, and prints the mid-air snapshot.
+`waterfall` times a simulated water curtain's valves, so that the falling drops form a picture for
+one instant. It's the firmware that an exhibit's technician would use.
 
-Build it with `stet build -o tmp/waterfall`, and put that on your PATH.
+A water curtain is a row of valves above a pool, and each valve lets go of one drop when it's
+triggered. Drops speed up as they fall, so a picture whose rows left at even intervals would look
+stretched. Each valve also has its own lag between the trigger and the drop, which would make the
+rows ragged. So the program measures each lag in a calibration run, and works backwards from the
+instant to find when each valve must be triggered, bottom row first. It then plays that schedule
+through the simulated curtain, and prints a snapshot of the drops in mid-air.
+
+## Printing a picture
+Build the program in this folder, and put it on your PATH.
+
+    stet build -o tmp/waterfall
+    export PATH="$PWD/tmp:$PATH"
+
+The simplest picture is a sketch, which is text with a `#` for each drop and a `.` for each gap.
+`waterfall print FILE` prints the pictures in a file, and `-` stands for standard input.
 
     $ printf '.##.##.\n#######\n.#####.\n..###..\n...#...\n' | waterfall print -
     Calibrated 7 valves, with lags from 1.217 to 3.122 ms.
@@ -19,31 +32,27 @@ Build it with `stet build -o tmp/waterfall`, and put that on your PATH.
     Released 20 drops. Worst error 0.12 mm, of 1 mm allowed.
     No pixels skipped.
 
-`print FILE` reads sketches like that one, with an empty line between pictures, or PBM images (P1 or
-P4). `draw` makes its own pictures, and `--help` lists the options.
+Each `v` is a valve, and each `O` is a drop at the instant. That's one second after the timer starts,
+unless `--at` gives another time. The worst error is the farthest that any drop is from its pixel.
+
+A valve needs time to recover after each drop. If a pixel comes too soon for its valve, it's skipped,
+and listed below the snapshot. Low rows leave the valves closer together in time, so with the default
+valves, pixels may be skipped from about row 30 down.
+
+A file can hold several sketches, with an empty line between them, or else PBM images (P1 or P4).
+`waterfall draw` makes its own pictures, and `waterfall --help` lists the options.
 
     waterfall draw --count 5                        # one of each shape
     waterfall draw --shape star --recovery 6ms      # slower valves, which have to skip pixels
     waterfall draw --valves 160 --rows 80 --braille # a wide curtain, drawn small
     waterfall draw --at 500ms --schedule --quiet    # every trigger's time
-    waterfall draw --count 1000 --valves 300 --rows 128 > show.txt
+    waterfall draw --count 1000 --valves 300 --rows 128 > tmp/pictures.txt
 
-The last takes under a second. The exit code is 0 even if pixels were skipped, 1 if calibration
-finds a faulty valve, 2 for a picture, a cue or an option that's refused, and 3 if the output was
-lost. A closed pipe, as after `| head`, ends it quietly with 141.
-
-A shape that's too small to draw shrinks to a dot. Where the picture would be blank, `draw` lights
-one pixel, at half its width and half its height, rounded down.
-
-A file can't mix sketches and PBMs. So after a plain PBM's last pixel, and before the next PBM or
-the file's end, a comment that has nothing but `#` and `.`, apart from trailing blanks, is refused
-as the next picture's header. That goes for a bare `#` and a rule of `#####` too. Other comments
-there are allowed, as is any comment in a header or among the pixels. A comment runs to the end of
-its line, so end that line before you join another file to it.
+The last takes between one and two seconds.
 
 ## Shows
-By default each picture gets a restarted timer. With `--show`, the timer starts once after
-calibration, all the pictures are played on it, and a last line sums them up.
+By default each picture gets a restarted timer. In a show, the timer starts once after calibration,
+all the pictures are played on it, and a last line sums them up.
 
     $ waterfall draw --count 3 --show | tail -1
     Show of 3 pictures: 855 drops, 0 pixels skipped. The curtain is empty at 2.743s.
@@ -53,14 +62,16 @@ calibration, all the pictures are played on it, and a last line sums them up.
 | `--show` | The first is at `--at`, and each other follows after its least gap |
 | `--every TIME` | The first is at `--at`, and the others are this far apart |
 | `--cues FILE` | Each is a line of the file, written as for `--at`. It can't go with `--at` or `--every` |
-| `--repeat N` | Plays the series N times, at any of those timings |
+| `--repeat N` | The series is played N times, at any of those timings |
 
-The last three imply `--show`. The least gap before a picture is the greater of 581 ms, in which a
-top row reaches the pool, and the earliest `--at` that the picture allows alone (205.98 ms for one
-row, 751.46 ms for 128) plus however much `--recovery` is above 200 ms. A time that's too early is
-refused with the earliest that it could be, and so is never moved. A show that outlasts the timer,
-at almost 12 hours, is refused too. The refusal of an `--every` or a cue says if the show would
-outlast the timer even with the time that it names, but that of an `--at` doesn't.
+The last three imply `--show`. A picture's least gap lets the one before it clear the curtain. It's
+the greater of two times:
+- A top row takes 581 ms after its instant to reach the pool.
+- The picture needs the earliest `--at` that it allows alone (205.98 ms for one row, 751.46 ms for
+  128), plus however much `--recovery` is above 200 ms.
+
+A time that's too early is never moved. It's refused, with the earliest that it could be. A show that
+outlasts the timer, at almost 12 hours, is refused too.
 
 ## A list for the controller
 `--csv` implies `--show` and goes with any of its timings. The show still plays through the
@@ -73,14 +84,29 @@ simulated curtain, but standard output is just a list that the curtain's control
     79535,fire,2
     100000,flash,
 
-Each picture has a `fire` line for each trigger, and then a `flash` line at its instant. `tick` is
-the time on the show's timer, in ticks of 10 µs, and valves count from 0. Calibration's triggers
-aren't listed, and `--schedule`, `--braille` and `--quiet` change nothing. A show that's refused
-prints nothing, not even the header.
+Each picture has a `fire` line for each trigger, and then a `flash` line, which sets off the strobe
+at its instant. `tick` is the time on the show's timer, in ticks of 10 µs, and valves count from 0.
+Calibration's triggers aren't listed, and `--schedule`, `--braille` and `--quiet` change nothing. A
+show that's refused prints nothing, not even the header.
 
-Skipped pixels are reported on standard error, under their picture's heading, so keep that out of
-the file that you load. If that report can't be written, even to a closed pipe, the list stops short
-and the exit code is 3.
+There are three things to know before you load a list.
+- **A list only suits the simulated valves that its `--seed` picked.** There's no way to give the
+  program another curtain's lags. On other valves, even of the same rating, drops can miss their
+  pixels by more than a centimeter, and valves can be fired before they have recovered.
+- **Only the exit code says that a list is whole.** A run that fails or is killed can leave a shorter
+  list that looks whole, so check that the code is 0.
+- **Skipped pixels are reported on standard error,** under their picture's heading, so keep that out
+  of the file that you load. If that report can't be written, even to a closed pipe, the list stops
+  before that picture's lines, and the exit code is 3.
+
+## Exit codes
+| Code | Meaning |
+|-|-|
+| 0 | Every picture was played and printed, though pixels may have been skipped |
+| 1 | Calibration found a faulty valve |
+| 2 | A picture, a cue or an option was refused |
+| 3 | Some of the output was lost |
+| 141 | Standard output was a pipe that closed, as when `head` has had enough, and the run ended quietly |
 
 ## The curtain
 | | |
@@ -94,17 +120,42 @@ and the exit code is 3.
 | Calibration | Eight drops from each valve, timed to a light beam 50 mm down |
 | Accuracy | Every drop is within **1 mm** of its pixel |
 
-Low rows leave the valves closer together in time, so with the default valves, pixels may be skipped
-from about row 30 down. With the same `--seed` and `--recovery`, a picture fires the same triggers,
-counted back from its instant, and skips the same pixels, whatever else is in its file or its show.
+With the same `--seed` and `--recovery`, a picture fires the same triggers, counted back from its
+instant, and skips the same pixels, whatever else is in its file or its show.
 
-The firmware (src/firmware.stet, with calibration, schedule and timing) works in whole
-numbers, and reaches the curtain only through the `Controller` port in src/rig.stet.
-src/simulator.stet is on the other side of that port.
+## Limits and rare cases
+**Calibration**
+- Calibration doesn't measure the recovery time, so `--recovery` has to be right.
+- A valve with a little too much jitter often passes calibration by luck. Then only the check on each
+  simulated drop stops one that's more than 1 mm off. The valves that `--seed` picks all meet the
+  table above.
+
+**Picture files**
+- A file can't mix sketches and PBMs. So after a plain PBM's last pixel, and before the next PBM or
+  the file's end, a comment that has nothing but `#` and `.`, apart from trailing blanks, is refused
+  as the next picture's header. That goes for a bare `#` and a rule of `#####` too. Other comments
+  there are allowed, as is any comment in a header or among the pixels.
+- A comment runs to the end of its line, so end that line before you join another file to it. A
+  sketch's row that's joined onto a comment is part of the comment, and isn't printed.
+- Blanks after a raw PBM's last row are ignored, even if they were meant as pixels. But if its first
+  byte of pixels looks like a blank or a `#`, as when the header ends with CR LF, no blanks may
+  follow, since the picture could then start in two places.
+- If a raw PBM is one byte short and a line feed follows it, that line feed is printed as pixels,
+  with no warning.
+
+**Drawings, times and sizes**
+- A shape that's too small to draw shrinks to a dot. Where the picture would be blank, `draw` lights
+  one pixel, at half its width and half its height, rounded down.
+- The refusal of an `--every` or a cue says if the show would outlast the timer even with the time
+  that it names, but that of an `--at` doesn't.
+- `--schedule` makes a large run several times slower. The largest picture, 65,535 by 128 and all
+  drops, takes about a second and 300 MB of memory, or with `--schedule`, about three seconds and up
+  to 800 MB.
 
 ## What's proved
-These hold for every run that doesn't panic. That the program never panics isn't proved, but the
-simulator's times can't overflow, however long the show.
+`stet prove` proves the rules below for every input. They hold for every run that doesn't panic,
+which is how the program stops when one of its own checks fails. That it never panics isn't proved,
+but the simulator's times can't overflow, however many pictures are played.
 
 **From the file to the pictures**
 - Each picture has just the size and the pixels that the file gives it, as a sketch or in either
@@ -112,10 +163,8 @@ simulator's times can't overflow, however long the show.
   or don't fit the curtain. src/formats.stet says what a file means.
 - After a plain PBM's last pixel, no line that could be a row of a sketch is passed over as a
   comment, up to the next PBM's header.
-- Blanks after a raw PBM's last row are ignored, even if they were meant as pixels. But if its first
-  byte of pixels looks like a blank or a `#`, no blanks may follow, since the picture could then
-  start in two places.
-- Those pictures are shown in order, once each, or as many times over as `--repeat` says.
+- Blanks after a raw PBM are ignored or refused as "Limits and rare cases" says.
+- The file's pictures are played in order, once each, or as many times over as `--repeat` says.
 - `draw` never makes a blank picture. Which pixels it lights is only tested.
 
 **The firmware**
@@ -133,9 +182,7 @@ simulator's times can't overflow, however long the show.
 
 These proofs are about what the firmware tells the controller. They assume that the controller waits
 for each tick, and that its valves, its beam and its drops behave as the table says. They also hold
-only for the valves that were calibrated, which are the simulated ones that `--seed` picks. On other
-valves, even of the same rating, a `--csv` list can miss its pixels and fire before a valve has
-recovered.
+only for the valves that were calibrated.
 
 **From the schedule to the output**
 - Each picture's text ends with a list that names every skipped pixel once, and no other. With
@@ -143,12 +190,11 @@ recovered.
   lines are printed.
 - A picture's snapshot has an `O` at each pixel that was fired, and at no other. That rests on the
   1 mm check under "What's checked on every run", and doesn't cover `--braille`.
-- Each picture's text is sent to standard output before the next picture is shown. Output is
+- Each picture's text is sent to standard output before the next picture is played. Output is
   buffered, so a run that's killed may lose the last of it.
 - With `--csv`, a run that succeeds prints the header, then a line for each trigger and flash that
   the controller was sent for a picture, in the order that they were sent, and nothing else. They're
-  sent in order of time on one timer, so the ticks never go backwards. A run that fails or is killed
-  can leave a shorter list that looks whole, so check the exit code.
+  sent in order of time on one timer, so the ticks never go backwards.
 
 **The command**
 - The firmware gets `--recovery` unchanged, and the simulator gets `--recovery` and `--seed`. The
@@ -164,7 +210,7 @@ recovered.
 - When `--every` is too short, the program works out the least that suits every gap. When cues are
   too early, it finds the first of them, the earliest time that it could have, and whether the show
   would then outlast the timer, with each later picture after its least gap.
-- Once the options are accepted, a refusal exits with 2, and a faulty valve with 1. Neither shows a
+- Once the options are accepted, a refusal exits with 2, and a faulty valve with 1. Neither plays a
   picture, or prints anything on standard output.
 
 In these rules, "too early" and "too short" go by the program's own limits, as given under "Shows".
@@ -178,13 +224,14 @@ off. It's proved that these checks use the given recovery time and 1 mm, and tha
 drops are checked.
 
 ## What's only tested
+`stet test --scripts` runs the tests. They cover these things, which aren't proved:
 - The simulator's physics, and that its valves meet the table.
 - That calibration names a valve that gives no drop, or whose eight drops are too early, too late
-  or too uneven. A valve with too much jitter can pass by luck, and then only the check above stops
-  a drop that's more than 1 mm off. Calibration doesn't measure the recovery time.
+  or too uneven.
 - Reading the command line and the times in a cue file, opening the files, and exiting with 2 for a
   bad option or 3 when output is lost.
-- That a picture fires and skips just what it does alone, and that each seed keeps its true lags.
+- That a picture fires and skips just what it does alone, and that each seed keeps its true lags and
+  its jitter.
 - That a series prints the same text for each picture in a show as outside one, but for its times.
 - That `--csv` plays the same triggers, and words its refusals the same, as the show without it.
 - The pictures that `draw` makes, but for their not being blank, and how many.
@@ -197,3 +244,19 @@ same pictures outside a show and with each of them alone, and their `--csv` list
 their `--schedule`. The scheduler is also compared with a plain version, and on short columns with a
 search for a choice that skips fewer pixels. slow/many_timers.sh, which is run by hand, plays 215
 million pictures, each on its own timer.
+
+## Where the code is
+The source is in src/, and most modules have their tests beside them.
+
+| Files | Their job |
+|-|-|
+| main, options, commands, failure | They read the command line, carry out `print` or `draw`, and choose the exit code |
+| picture_file, formats, gallery, bitmap | They read or draw the pictures |
+| instants, pacing, cue_file | They choose each picture's instant, or refuse the times |
+| firmware, calibration, schedule, timing | They're the firmware, which works in whole numbers |
+| rig | It has the curtain's figures, and the `Controller` port, which is the firmware's only way to the curtain |
+| simulator | It's the curtain, on the other side of that port |
+| exhibit | It wires the firmware to the curtain, and plays the pictures |
+| report, snapshot, skip_list | They print the usual output |
+| trigger_list | It prints the output for `--csv` |
+| main*.tests, testing/ | They test the whole command, on a simulated machine |
